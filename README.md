@@ -1,0 +1,3 @@
+# Carets in Lockstep
+
+A terminal puzzle in which several carets obey the same keys.

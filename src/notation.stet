@@ -1,0 +1,54 @@
+// Boards as plain text. In "sle|ePy cats", the bar is a caret and the capital is a locked letter. A
+// locked space is an underscore.
+import ./board { Board, Caret, Glyph, Letter }
+
+// Returns none if a line has a character that the notation doesn't use.
+pub fn parse_board(rows: [Text]) -> Board? {
+  var lines = List<List<Letter>>(), carets = List<Caret>()
+  for row, text in rows {
+    var line = List<Letter>()
+    for byte in text.bytes {
+      if byte == '|' {
+        carets.push(Caret { row, column: line.size })
+      } else {
+        line.push(try parse_letter(byte))
+      }
+    }
+
+    lines.push(line)
+  }
+
+  Board.of(lines, carets)
+}
+
+pub fn format_board(shown: Board) -> List<Text> {
+  var rows = List<Text>()
+  for row, line in shown.lines {
+    var text = ""
+    for column in 0..=line.size {
+      if shown.has_caret(row, column) { text.push('|') }
+      if line.get(column) is some(letter) { text.push(format_letter(letter)) }
+    }
+
+    rows.push(text)
+  }
+
+  rows
+}
+
+fn parse_letter(byte: u8) -> Letter? {
+  if byte == '_' { return Letter { glyph: ' ', is_locked: true } }
+  Letter { glyph: try Glyph.of(byte.lower_ascii()), is_locked: byte is 'A'..='Z' }
+}
+
+fn format_letter(letter: Letter) -> u8 {
+  if not letter.is_locked { return letter.glyph }
+  if letter.glyph == ' ' { '_' } else { letter.glyph.upper_ascii() }
+}
+
+test "a board reads back as it was written" {
+  rows: List<Text> = ["|sle|ePy_cats|", "", "a b"]
+  expect parse_board(rows).map(parsed => format_board(parsed)) == rows
+}
+
+expect parse_board([each("cat5", "café", "a\tb")]) is none
