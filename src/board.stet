@@ -9,6 +9,8 @@ pub data Letter { glyph: Glyph, is_locked: Bool = false }
 pub data Caret { row: Size, column: Size }
 
 pub type Move = left | right | home | end | word_left | word_right | up | down
+pub type Edit = insert(Glyph) | backspace | delete
+pub type Key = move(Move) | change(Edit)
 
 // Carets are a set, so two that land on one spot are one caret from then on.
 pub type Board { pub readonly lines: List<List<Letter>>, pub readonly carets: Set<Caret> }
@@ -27,7 +29,16 @@ pub fn Board.of(take lines: List<List<Letter>>, carets: [Caret]) -> Board? {
 
 pub fn Board.has_caret(self, row: Size, column: Size) -> Bool { @carets.has(Caret { row, column }) }
 
-pub fn Board.after_move(self, move: Move) -> Board {
+// The board after every caret has obeyed this key. They all act on the text as it was before the
+// key, so it doesn't matter which is handled first.
+pub fn Board.after(self, key: Key) -> Board {
+  match key {
+    :move(move) => @after_move(move)
+    :change(change) => @after_edit(change)
+  }
+}
+
+fn Board.after_move(self, move: Move) -> Board {
   var carets = Set<Caret>()
   for caret in @carets { carets.add(@destination(caret, move)) }
   Board { lines: copy @lines, carets }
@@ -75,4 +86,49 @@ fn word_end(line: [Letter], from: Size) -> Size {
   while column < line.size and line[column].glyph == ' ' { column += 1 }
   while column < line.size and line[column].glyph != ' ' { column += 1 }
   column
+}
+
+fn Board.after_edit(self, change: Edit) -> Board {
+  var lines = List<List<Letter>>(), columns = List<List<Size>>()
+  for row in 0..@lines.size {
+    (letters, new_columns) = @edited_line(row, change)
+    lines.push(letters)
+    columns.push(new_columns)
+  }
+
+  var carets = Set<Caret>()
+  for caret in @carets {
+    carets.add(Caret { row: caret.row, column: columns[caret.row][caret.column] })
+  }
+
+  Board { lines, carets }
+}
+
+// Returns the line's new letters, and the new column of a caret at each of its old columns.
+fn Board.edited_line(self, row: Size, change: Edit) -> (List<Letter>, List<Size>) {
+  require row < @lines.size
+
+  line = @lines[row]
+  var letters = List<Letter>(), columns = List<Size>()
+  for column in 0..line.size + 1 {
+    if change is :insert(glyph) and @has_caret(row, column) { letters.push(Letter { glyph }) }
+    columns.push(letters.size)
+    if line.get(column) is some(letter)
+        and (letter.is_locked or not @is_aimed_at(row, column, change)) {
+      letters.push(letter)
+    }
+  }
+
+  (letters, columns)
+}
+
+// Whether a caret is trying to delete the letter in this column.
+pub fn Board.is_aimed_at(self, row: Size, column: Size, change: Edit) -> Bool {
+  require row < @lines.size and column < @lines[row].size
+
+  match change {
+    :insert(_) => false
+    :backspace => @has_caret(row, column + 1)
+    :delete => @has_caret(row, column)
+  }
 }

@@ -5,10 +5,16 @@ fn board(rows: Str) -> Board {
   notation.parse_board(rows.split('/').map(row => copy row)) else panic("that isn't a board")
 }
 
-fn moved(rows: Str, moves: [Move]) -> Text {
+fn pressed(rows: Str, keys: [Key]) -> Text {
   var current = board(rows)
-  for move in moves { current = current.after_move(move) }
+  for key in keys { current = current.after(key) }
   notation.format_board(current).join("/")
+}
+
+fn moved(rows: Str, moves: [Move]) -> Text { pressed(rows, moves.map(move => Key.move(move))) }
+
+fn edited(rows: Str, edits: [Edit]) -> Text {
+  pressed(rows, edits.map(change => Key.change(change)))
 }
 
 test "a line's end stops its caret while the others travel on" {
@@ -43,4 +49,126 @@ test "a caret doesn't merge with one that has just left its spot" {
 
 test "a caret can't start outside the text" {
   expect Board.of([[]], [each(Caret { row: 1, column: 0 }, Caret { row: 0, column: 1 })]) is none
+}
+
+test "a letter is typed once at every caret" {
+  expect edited("|a|b|/|/cd", [:insert('x')]) == "x|ax|bx|/x|/cd"
+  expect pressed("a|b/a|b", [:move(:up), :change(:insert('x'))]) == "ax|b/ab"
+}
+
+test "deleting never joins lines" {
+  expect edited("ab|/|cd", [:backspace]) == "a|/|cd"
+  expect edited("ab|/|cd", [:delete]) == "ab|/|d"
+}
+
+test "neighbors each delete their own letter, and then merge" {
+  expect edited("ab|c|d", [:backspace]) == "a|d"
+  expect edited("a|b|cd", [:delete]) == "a|d"
+}
+
+test "a locked letter stays, and so does the caret that tried to delete it" {
+  expect edited("aB|c/ab|c/a_|c", [:backspace]) == "aB|c/a|c/a_|c"
+  expect edited("a|Bc/a|bc", [:delete, :delete]) == "a|Bc/a|"
+  expect edited("a|B|c", [:backspace]) == "|B|c"
+}
+
+// A plain model, which works on the notation and handles one caret at a time. A caret is a bar
+// until it has acted, and then a star, which the others pass over. Carets merge at the very end.
+fn model(start: [Text], key: Key, is_last_first: Bool) -> List<Text> {
+  var rows = start.map(row => copy row.bytes)
+  loop {
+    found = if is_last_first {
+      rows.find_last_where(row => row.has('|'))
+    } else {
+      rows.find_where(row => row.has('|'))
+    }
+
+    row = found else break
+    at = (if is_last_first { rows[row].find_last('|') } else { rows[row].find('|') })
+      else panic("no bar")
+    rows[row].remove(at)
+    match key {
+      :move(move) => model_move(edit rows, row, at, move)
+      :change(change) => model_edit(edit rows[row], at, change)
+    }
+  }
+
+  rows.map(row => {
+    var text = row.utf8_lossy().replace("#", "")
+    while text.contains("**") { text = text.replace("**", "*") }
+    text.replace("*", "|")
+  })
+}
+
+fn is_mark(byte: u8) -> Bool { byte is '|' | '*' }
+
+// A deleted letter leaves a # behind, so that another caret doesn't reach past it.
+fn model_edit(edit row: List<u8>, at: Int, change: Edit) {
+  row.insert(at, '*')
+  target = match change {
+    :insert(glyph) => return row.insert(at, glyph)
+    :backspace => row[..at].find_last_where(byte => not is_mark(byte))
+    :delete => row[at..].find_where(byte => not is_mark(byte)).map(offset => at + offset)
+  }
+
+  if target is some(index) and row[index] is 'a'..='z' | ' ' { row[index] = '#' }
+}
+
+fn model_move(edit rows: List<List<u8>>, row: Int, at: Int, move: Move) {
+  text = rows[row].filter(byte => not is_mark(byte)).replace("_", " ")
+  column = rows[row][..at].count(byte => not is_mark(byte))
+  starts =
+    List.filled_by(text.size, i => i).filter(i => text[i] != ' ' and (i == 0 or text[i - 1] == ' '))
+  ends = starts.map(start => start + text[start..].find_or_end(' '))
+  (new_row, new_column) = match move {
+    :left => (row, column - 1)
+    :right => (row, column + 1)
+    :home => (row, 0)
+    :end => (row, text.size)
+    :word_left => (row, starts.filter(start => start < column).max() else 0)
+    :word_right => (row, ends.filter(end => end > column).min() else text.size)
+    :up => (row - 1, column)
+    :down => (row + 1, column)
+  }
+
+  edit target = rows[new_row.clamp(0, rows.size - 1)]
+  var index = 0
+  while index < target.size and target[..index].count(byte => not is_mark(byte)) < new_column {
+    index += 1
+  }
+
+  target.insert(index, '*')
+}
+
+fn expect_model_agrees(start: Board, key: Key) {
+  rows = notation.format_board(start)
+  for is_last_first in [false, true] {
+    expect notation.format_board(start.after(key)) == model(rows, key, is_last_first)
+  }
+}
+
+table Piece    | text: Str {
+  letter       | "a"
+  locked       | "B"
+  space        | " "
+  locked_space | "_"
+  caret        | "|"
+  next_line    | "/"
+}
+
+test "any keys do what the model does" (pieces: List<Piece>, keys: List<Key>) {
+  var current = board(pieces.map(piece => piece.text).join(""))
+  for key in keys {
+    expect_model_agrees(current, key)
+    current = current.after(key)
+  }
+}
+
+test "every key does what the model does on every small board" {
+  keys = Move.all.map(move => Key.move(move))
+    + [Key.change(:insert('x')), Key.change(:backspace), Key.change(:delete)]
+  for number in 0..6.pow(5) {
+    start = board(List.filled_by(5, place => Piece.all[number / 6.pow(place) % 6].text).join(""))
+    for key in keys { expect_model_agrees(start, key) }
+  }
 }

@@ -1,9 +1,19 @@
 // Which keys on the keyboard go to the carets.
 import extra/tui
-import ./board { Move }
+import ./board { Glyph, Key, Move }
+
+pub fn caret_key(key: tui.Key, mods: tui.Mods) -> Key? {
+  if move_for(key, mods) is some(move) { return :move(move) }
+  match (key, mods) {
+    (:backspace, :plain) | (:char('h'), :ctrl) => :change(:backspace)
+    (:delete, :plain) | (:char('d'), :ctrl) => :change(:delete)
+    (:char(typed), :plain) => :change(:insert(try Glyph.of(try u8.of(Int(typed.lower_ascii())))))
+    else => none
+  }
+}
 
 // Terminals disagree about Home, End and arrows with a modifier, so those moves have several keys.
-pub table move_for(key: tui.Key, mods: tui.Mods) -> Move? {
+table move_for(key: tui.Key, mods: tui.Mods) -> Move? {
   :left      | :plain        => :left
   :right     | :plain        => :right
   :up        | :plain        => :up
@@ -19,4 +29,11 @@ pub table move_for(key: tui.Key, mods: tui.Mods) -> Move? {
   :right     | :ctrl or :alt => :word_right
   :char('f') | :alt          => :word_right
   _          | _             => none
+}
+
+test "letters and spaces are typed, in lower case, and nothing else is" {
+  expect caret_key(:char(each('q', 'Q')), :plain) == :change(:insert('q'))
+  expect caret_key(:char(' '), :plain) == :change(:insert(' '))
+  expect caret_key(:char(each('7', '|', 'é', 'š')), :plain) is none
+  expect caret_key(:char('q'), each(:ctrl, :alt)) is none
 }

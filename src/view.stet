@@ -7,8 +7,8 @@ import ./keyboard
 pub fn show(edit state: App) {
   ui.intercept_keys(event => {
     :key(pressed, mods) = event else return false
-    move = keyboard.move_for(pressed, mods) else return false
-    state.board = state.board.after_move(move)
+    key = keyboard.caret_key(pressed, mods) else return false
+    state.board = state.board.after(key)
     true
   })
 
