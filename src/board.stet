@@ -29,6 +29,17 @@ pub fn Board.of(take lines: List<List<Letter>>, carets: [Caret]) -> Board? {
 
 pub fn Board.has_caret(self, row: Size, column: Size) -> Bool { @carets.has(Caret { row, column }) }
 
+// What the lines say, without their locks and carets.
+pub fn Board.text(self) -> List<List<Glyph>> {
+  @lines.map(line => line.map(letter => letter.glyph))
+}
+
+pub fn Board.after_all(self, keys: [Key]) -> Board {
+  var current = copy self
+  for key in keys { current = current.after(key) }
+  current
+}
+
 // The board after every caret has obeyed this key. They all act on the text as it was before the
 // key, so it doesn't matter which is handled first.
 pub fn Board.after(self, key: Key) -> Board {

@@ -1,15 +1,7 @@
 import ./notation
+import ./samples { board, written }
 
-// Boards are written with a slash between lines.
-fn board(rows: Str) -> Board {
-  notation.parse_board(rows.split('/').map(row => copy row)) else panic("that isn't a board")
-}
-
-fn pressed(rows: Str, keys: [Key]) -> Text {
-  var current = board(rows)
-  for key in keys { current = current.after(key) }
-  notation.format_board(current).join("/")
-}
+fn pressed(rows: Str, keys: [Key]) -> Text { written(board(rows).after_all(keys)) }
 
 fn moved(rows: Str, moves: [Move]) -> Text { pressed(rows, moves.map(move => Key.move(move))) }
 

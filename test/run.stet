@@ -30,7 +30,7 @@ fn main() {
   var screen = tui.Pane.new(80, 24, 0)
   wait_for(terminal, edit screen, "┃s l e e p y")
   terminal.add("\t".bytes)
-  wait_for(terminal, edit screen, "s l e e p y┃")
+  wait_for(terminal, edit screen, "s l e e p y y┃")
   terminal.add("\x1b".bytes)
 
   // Read to the end, since it can't end while the terminal's buffer is full.

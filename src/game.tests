@@ -1,0 +1,47 @@
+import ./samples { small_puzzle, written }
+
+test "undo brings back deleted letters and merged carets" {
+  var game = Game.new(small_puzzle())
+  game.press(:change(:delete))
+  game.press(:move(:up))
+  expect written(game.board) == "|leepyy cats/edd Foxes"
+  game.undo()
+  expect written(game.board) == "|leepyy cats/|edd Foxes"
+  game.undo()
+  game.undo()
+  expect game == Game.new(small_puzzle())
+}
+
+test "a solved game takes no more keys, until one is undone" {
+  var game = Game.new(small_puzzle())
+  for key in small_puzzle().solution { game.press(key) }
+  game.press(:change(:backspace))
+  expect game.is_solved() and game.keys.size == 2
+  game.undo()
+  game.press(:move(:end))
+  expect written(game.board) == "sleepyy cats|/redd Foxes|"
+}
+
+type Step = press(Key) | undo | restart
+
+test "undo agrees with a stack of earlier boards" (steps: List<Step>) {
+  var game = Game.new(small_puzzle()), boards: List<Text> = [written(game.board)]
+  for step in steps {
+    match step {
+      :press(key) => if not game.is_solved() {
+        game.press(key)
+        boards.push(written(game.board))
+      }
+      :undo => {
+        game.undo()
+        boards.truncate(max(boards.size - 1, 1))
+      }
+      :restart => {
+        game.restart()
+        boards.truncate(1)
+      }
+    }
+
+    expect boards.last() == written(game.board) and game.keys.size == boards.size - 1
+  }
+}
