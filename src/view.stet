@@ -14,6 +14,7 @@ pub fn show(edit state: App) {
 
   ui.panel("Carets in Lockstep", height: :fill, padding: (2, 1), () => {
     board_view.show(state.game.board, state.game.puzzle.goal)
+    ui.label(state.game.last_twist()?.description else "")
     ui.label(if state.game.is_solved() { "Solved!" } else { "Par {state.game.puzzle.par()}" })
   })
 

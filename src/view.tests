@@ -32,3 +32,8 @@ test "Ctrl-Z undoes a key, and Ctrl-R undoes them all" {
 test "a line that outgrows the screen keeps its caret in view" {
   expect screen_after("x".repeat(100)).contains("x x┃s l e")
 }
+
+test "the screen explains a key that treated the carets differently" {
+  expect screen_after("\x1b[A").contains("Carets met, and merged.")
+  expect not screen_after("\x1b[A\x1a").contains("merged")
+}
