@@ -1,16 +1,54 @@
-// What the player is doing. This module knows nothing about the screen.
+// What the player is doing, and what she can do next. This module knows nothing about the screen.
+import random { Rng }
+import ./board { Key }
 import ./game { Game }
-import ./notation
-import ./puzzle { Puzzle }
+import ./generator
+import ./levels { Level }
+import ./twists
 
-pub data App { game: Game }
+// A puzzle that's being played. `notice` says what just happened, until the next key.
+pub data Round { game: Game, level: Level, notice: Text = "" }
 
-pub fn App.new() -> App {
-  start = notation.parse_board(["|sleepyy cats", "|redd Foxes"]) else panic("it's a board")
-  goal = notation.parse_board(["sleepy cats", "red foxes"]) else panic("it's a board")
-  sample = Puzzle.new(start, goal.text(), [:move(:word_right), :change(:backspace)]) catch _ {
-    panic("those keys solve it")
+// The round is kept while the menu is open, so that she can go back to it.
+pub data App {
+  rng: Rng,
+  round: Round? = none,
+  is_in_menu: Bool = true,
+  selected: Level = :lockstep,
+}
+
+pub fn App.new(seed: Int) -> App { App { rng: random.new(seed) } }
+
+// Starts a new puzzle of the selected level.
+pub fn App.deal(edit self) {
+  @round = Round { game: Game.new(generator.generate(edit @rng, @selected)), level: @selected }
+  @is_in_menu = false
+}
+
+pub fn App.advance(edit self) {
+  @selected = @selected.next()
+  @deal()
+}
+
+pub fn App.close_menu(edit self) {
+  if @round is some(round) {
+    @selected = round.level
+    @is_in_menu = false
   }
+}
 
-  App { game: Game.new(sample) }
+pub fn Round.press(edit self, key: Key) {
+  if @game.is_solved() { return }
+  @notice = twists.of(@game.board, key).first()?.description else ""
+  @game.press(key)
+}
+
+pub fn Round.undo(edit self) {
+  @notice.clear()
+  @game.undo()
+}
+
+pub fn Round.restart(edit self) {
+  @notice.clear()
+  @game.restart()
 }

@@ -38,6 +38,13 @@ pub fn show(current: Board, goal: [List<Glyph>]) {
   })
 }
 
+pub fn show_lock_legend() {
+  ui.styled_text(
+    [glyph_run('x', locked_style), Run { text: " locked", style: goal_style }],
+    wraps: false,
+  )
+}
+
 fn show_row(title: Str, title_style: Style, take runs: List<Run>, first_column: Size) {
   ui.row(() => {
     ui.label(title, style: title_style, width: :fixed(margin))

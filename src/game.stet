@@ -1,7 +1,6 @@
 // One player's attempt at a puzzle.
 import ./board { Board, Key }
 import ./puzzle { Puzzle }
-import ./twists { Twist }
 
 // `keys` has the keys that were pressed and not undone.
 pub type Game {
@@ -29,10 +28,4 @@ pub fn Game.undo(edit self) {
 pub fn Game.restart(edit self) {
   @keys.clear()
   @board = @puzzle.start
-}
-
-// The most important thing that the latest key did to some carets and not to others.
-pub fn Game.last_twist(self) -> Twist? {
-  key = try @keys.last()
-  twists.of(@puzzle.start.after_all(@keys[..@keys.size - 1]), key).first()
 }

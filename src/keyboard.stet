@@ -31,6 +31,24 @@ table move_for(key: tui.Key, mods: tui.Mods) -> Move? {
   _          | _             => none
 }
 
+// How a key is shown in a list of keys.
+pub fn symbol(key: Key) -> Text {
+  match key {
+    :move(:left) => "←"
+    :move(:right) => "→"
+    :move(:up) => "↑"
+    :move(:down) => "↓"
+    :move(:home) => "Home"
+    :move(:end) => "End"
+    :move(:word_left) => "Shift-Tab"
+    :move(:word_right) => "Tab"
+    :change(:backspace) => "Bksp"
+    :change(:delete) => "Del"
+    :change(:insert(' ')) => "Space"
+    :change(:insert(glyph)) => "{Char(glyph)}"
+  }
+}
+
 test "letters and spaces are typed, in lower case, and nothing else is" {
   expect caret_key(:char(each('q', 'Q')), :plain) == :change(:insert('q'))
   expect caret_key(:char(' '), :plain) == :change(:insert(' '))

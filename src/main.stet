@@ -10,7 +10,9 @@ import ./app { App }
 import ./view
 
 // A puzzle in which several carets obey the same keys.
-data Options is cli.Cli {}
+data Options is cli.Cli {
+  seed: Int?,  // deal the same puzzles each time
+}
 
 // How long the program has to finish after a signal such as SIGTERM.
 const time_to_stop = 5s
@@ -29,8 +31,8 @@ fn run_on_screen(edit app: App) -> ui.Ending {
 }
 
 fn main() -> u8 {
-  _ = cli.read<Options>("carets") catch e { return cli.report(e) }
-  var app = App.new()
+  options = cli.read<Options>("carets") catch e { return cli.report(e) }
+  var app = App.new(options.seed else Random.below(Int.max_value()))
   ending = run_on_screen(edit app) catch e {
     return io.report(1, "carets: can't use the terminal: {e}")
   }

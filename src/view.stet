@@ -1,25 +1,131 @@
 // What the screen shows, and what each key does.
 import extra/term_ui as ui
-import ./app { App }
+import extra/tui { Run, Style }
+import ./app { App, Round }
+import ./board { Key }
 import ./board_view
 import ./keyboard
+import ./levels { Level }
+
+const title_style = Style { color: :cyan, bold: true }
+const muted = Style { dim: true }
 
 pub fn show(edit state: App) {
+  ui.column(height: :fill, padding: (2, 0), () => {
+    if state.is_in_menu {
+      show_menu(edit state)
+    } else if edit state.round is some(round) {
+      show_round(edit round)
+      is_solved = round.game.is_solved()
+      handle_leaving(edit state, is_solved)
+    }
+
+    ui.key_help()
+  })
+}
+
+fn show_menu(edit state: App) {
+  ui.column(height: :fill, gap: 1, padding: (0, 1), () => {
+    ui.label("C A R┃E T S   I┃N   L O C K┃S T E P", style: title_style)
+    ui.text(
+      "Each misspelled line has a caret, and every key you press goes to all of them. Use uneven "
+        + "words and line ends to make them do different things, in as few keys as you can."
+    )
+    index = ui.list("levels", Level.all.size, Int(state.selected), at => {
+      level = Level.all[at]
+      ui.label(" {at + 1}  {level.title.pad_end(12)}{level.lesson}")
+    })
+
+    state.selected = Level.all[index]
+  })
+
+  if ui.is_pressed(:enter, help: "play") { state.deal() }
+  if state.round is not none and ui.is_pressed(:escape, help: "back to the puzzle") {
+    state.close_menu()
+  }
+
+  if ui.is_pressed(:char('q'), help: "quit") { ui.quit() }
+}
+
+fn show_round(edit round: Round) {
   ui.intercept_keys(event => {
     :key(pressed, mods) = event else return false
-    key = keyboard.caret_key(pressed, mods) else return false
-    state.game.press(key)
+    round.press(keyboard.caret_key(pressed, mods) else return false)
     true
   })
 
-  ui.panel("Carets in Lockstep", height: :fill, padding: (2, 1), () => {
-    board_view.show(state.game.board, state.game.puzzle.goal)
-    ui.label(state.game.last_twist()?.description else "")
-    ui.label(if state.game.is_solved() { "Solved!" } else { "Par {state.game.puzzle.par()}" })
+  show_heading(round)
+  ui.column(height: :fill, padding: (0, 1), () => {
+    board_view.show(round.game.board, round.game.puzzle.goal)
   })
 
-  if ui.is_pressed(:char('z'), mods: :ctrl, help: "undo") { state.game.undo() }
-  if ui.is_pressed(:char('r'), mods: :ctrl, help: "restart") { state.game.restart() }
-  if ui.is_pressed(:escape, help: "quit") { ui.quit() }
-  ui.key_help()
+  show_keys("keys", round.game.keys)
+  show_status(round)
+  show_legend()
+
+  if ui.is_pressed(:char('z'), mods: :ctrl, help: "undo") { round.undo() }
+  if ui.is_pressed(:char('r'), mods: :ctrl, help: "restart") { round.restart() }
+}
+
+fn handle_leaving(edit state: App, is_solved: Bool) {
+  if is_solved and ui.is_pressed(:enter) { state.advance() }
+  if ui.is_pressed(:char('n'), mods: :ctrl, help: "new") { state.deal() }
+  if ui.is_pressed(:escape, help: "menu") { state.is_in_menu = true }
+}
+
+fn show_heading(round: Round) {
+  game = round.game
+  is_over_par = game.keys.size > game.puzzle.par()
+  ui.row(gap: 3, () => {
+    ui.label("{Int(round.level) + 1}  {round.level.title}", style: title_style)
+    ui.spacer()
+    ui.label(game.board.carets.size.with_noun("caret", "carets"))
+    ui.label("{game.keys.size.with_noun("key", "keys")}, par {game.puzzle.par()}", style: Style {
+      bold: true,
+      color: if is_over_par { :yellow } else { :usual },
+    })
+  })
+
+  ui.label(round.level.lesson, style: muted)
+}
+
+// Shows as many of the latest keys as fit.
+fn show_keys(title: Str, keys: [Key]) {
+  ui.row(() => {
+    ui.label(title, style: muted, width: :fixed(7))
+    ui.with_size(height: :fixed(1), (columns, _) => {
+      symbols = keys.last_items(columns).map(key => keyboard.symbol(key)).join(" ")
+      ui.label(symbols, first_column: max(symbols.char_count() - columns, 0))
+    })
+  })
+}
+
+fn show_status(round: Round) {
+  if round.game.is_solved() {
+    ui.label("Solved! Press Enter for the next puzzle.", style: Style { color: :green, bold: true })
+  } else {
+    ui.label(round.notice, style: Style { color: :yellow })
+  }
+}
+
+fn show_legend() {
+  show_pairs([
+    ("← →", "step"),
+    ("Home End", "line ends"),
+    ("Shift-Tab Tab", "words"),
+    ("↑ ↓", "lines"),
+  ])
+  ui.row(gap: 3, () => {
+    show_pairs([("a-z Space", "type"), ("Backspace Delete", "erase")])
+    board_view.show_lock_legend()
+  })
+}
+
+fn show_pairs(pairs: [(Str, Str)]) {
+  ui.row(
+    gap: 3,
+    () => for (keys, action) in pairs {
+      ui.styled_text([Run { text: keys }, Run { text: " {action}", style: muted }], wraps: false)
+    },
+  )
 }

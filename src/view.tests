@@ -1,10 +1,32 @@
 // A Session runs the view with no terminal.
+import ./game { Game }
+import ./samples { small_puzzle }
 
-// Returns the text on the screen after these keys are typed.
-fn screen_after(keys: Str) -> Text {
-  var state = App.new(), session = ui.Session.new((80, 24))
-  session.send_keys(keys)
+const down = "\x1b[B"
+const escape = "\x1b"
+
+fn playing() -> App {
+  App {
+    ..App.new(1),
+    round: Round { game: Game.new(small_puzzle()), level: :lockstep },
+    is_in_menu: false,
+  }
+}
+
+fn render(edit session: ui.Session, edit state: App) -> Text {
   session.render((edit provider) => with ui.View = edit provider { show(edit state) }).text()
+}
+
+// Types each group of keys, and returns the text on the screen.
+fn type_into(edit state: App, groups: [Str]) -> Text {
+  var session = ui.Session.new((80, 24))
+  for keys in groups { session.send_keys(keys) }
+  render(edit session, edit state)
+}
+
+fn screen_after(keys: Str) -> Text {
+  var state = playing()
+  type_into(edit state, [keys])
 }
 
 test "a key moves every caret on the screen" {
@@ -25,7 +47,7 @@ test "each line is shown above its goal, and is ticked once it matches" {
 }
 
 test "Ctrl-Z undoes a key, and Ctrl-R undoes them all" {
-  expect screen_after("\t\x1b[A\x1a") == screen_after("\t")
+  expect screen_after("\tx\x1b[A\x1a") == screen_after("\tx")
   expect screen_after("\tab\x12") == screen_after("")
 }
 
@@ -36,4 +58,34 @@ test "a line that outgrows the screen keeps its caret in view" {
 test "the screen explains a key that treated the carets differently" {
   expect screen_after("\x1b[A").contains("Carets met, and merged.")
   expect not screen_after("\x1b[A\x1a").contains("merged")
+}
+
+test "the keys that were pressed are counted and listed, the latest last" {
+  screen = screen_after("\tx \x1b[D")
+  expect screen.contains("4 keys, par 2") and screen.contains("keys   Tab x Space ←")
+  expect screen_after("x".repeat(100) + "\t").contains("x x Tab")
+}
+
+test "the menu starts the level that's chosen, and the largest fits the screen" {
+  var state = App.new(1)
+  screen = type_into(edit state, [down.repeat(9), "\r"])
+  expect screen.contains("7  Knot") and screen.count("┃") == 5 and screen.count("goal") == 5
+  expect not screen.contains("…")
+}
+
+test "a visit to the menu keeps the puzzle and its level" {
+  var state = playing()
+  expect type_into(edit state, ["\t", escape, down, escape]) == screen_after("\t")
+  expect type_into(edit state, ["\x0e"]).contains("1  Lockstep")
+}
+
+test "Enter goes to the next level only once the puzzle is solved" {
+  expect screen_after("\r") == screen_after("")
+  expect screen_after("\t\x7f\r").contains("2  Line ends")
+}
+
+test "a screen of any size can be drawn" (columns: u8, rows: u8, is_in_menu: Bool) {
+  var state = App { ..playing(), is_in_menu }, session = ui.Session.new((Int(columns), Int(rows)))
+  session.send_keys("\tabc")
+  _ = render(edit session, edit state)
 }

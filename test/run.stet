@@ -28,10 +28,16 @@ fn main() {
   :started(child) = exec.start(program, options) else panic("it didn't start")
   terminal = Exec.stream(child, :input) else panic("it has no terminal")
   var screen = tui.Pane.new(80, 24, 0)
-  wait_for(terminal, edit screen, "┃s l e e p y")
+  wait_for(terminal, edit screen, "Word jumps")
+  terminal.add("\r".bytes)
+  wait_for(terminal, edit screen, "0 keys")
   terminal.add("\t".bytes)
-  wait_for(terminal, edit screen, "s l e e p y y┃")
+  wait_for(terminal, edit screen, "1 key,")
+  terminal.add("\x1a".bytes)  // Ctrl-Z has to undo, and not suspend.
+  wait_for(terminal, edit screen, "0 keys")
   terminal.add("\x1b".bytes)
+  wait_for(terminal, edit screen, "Word jumps")
+  terminal.add("q".bytes)
 
   // Read to the end, since it can't end while the terminal's buffer is full.
   while tasks.limit_waits(10s, () => terminal.next()) is not none {}
