@@ -1,12 +1,15 @@
 // One player's attempt at a puzzle.
 import ./board { Board, Key }
 import ./puzzle { Puzzle }
+import ./score
 
-// `keys` has the keys that were pressed and not undone.
+// `keys` has the keys that were pressed and not undone. `hints` counts the keys of the recorded
+// solution that she has seen, which no undo or restart can take back.
 pub type Game {
   pub readonly puzzle: Puzzle,
   pub readonly keys: List<Key>,
   pub readonly board: Board,
+  pub readonly hints: Size = 0,
 }
 
 pub fn Game.new(take puzzle: Puzzle) -> Game { Game { board: puzzle.start, puzzle, keys: [] } }
@@ -28,4 +31,15 @@ pub fn Game.undo(edit self) {
 pub fn Game.restart(edit self) {
   @keys.clear()
   @board = @puzzle.start
+}
+
+pub fn Game.take_hint(edit self) {
+  if not @is_solved() and @hints < @puzzle.par() { @hints += 1 }
+}
+
+pub fn Game.hinted_keys(self) -> [Key] { @puzzle.solution[..@hints] }
+
+// Returns none until the puzzle is solved.
+pub fn Game.points(self) -> Int? {
+  if @is_solved() { score.points(@puzzle.par(), @keys.size, @hints) } else { none }
 }

@@ -22,6 +22,28 @@ test "a solved game takes no more keys, until one is undone" {
   expect written(game.board) == "sleepyy cats|/redd Foxes|"
 }
 
+test "keys that were undone are free, but hints aren't forgotten" {
+  var game = Game.new(small_puzzle())
+  game.press(:move(:end))
+  game.undo()
+  expect game.points() is none
+  for key in small_puzzle().solution { game.press(key) }
+  game.take_hint()
+  expect game.points() == 100
+
+  game.restart()
+  game.take_hint()
+  game.restart()
+  for key in small_puzzle().solution { game.press(key) }
+  expect game.points() == 50
+}
+
+test "hints end with the whole solution" {
+  var game = Game.new(small_puzzle())
+  for _ in 0..5 { game.take_hint() }
+  expect game.hinted_keys() == small_puzzle().solution
+}
+
 type Step = press(Key) | undo | restart
 
 test "undo agrees with a stack of earlier boards" (steps: List<Step>) {

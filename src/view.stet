@@ -6,6 +6,7 @@ import ./board { Key }
 import ./board_view
 import ./keyboard
 import ./levels { Level }
+import ./score
 
 const title_style = Style { color: :cyan, bold: true }
 const muted = Style { dim: true }
@@ -59,12 +60,17 @@ fn show_round(edit round: Round) {
     board_view.show(round.game.board, round.game.puzzle.goal)
   })
 
+  if round.game.hints > 0 {
+    ui.component("hints", () => show_keys("hint", round.game.hinted_keys()))
+  }
+
   show_keys("keys", round.game.keys)
   show_status(round)
   show_legend()
 
   if ui.is_pressed(:char('z'), mods: :ctrl, help: "undo") { round.undo() }
   if ui.is_pressed(:char('r'), mods: :ctrl, help: "restart") { round.restart() }
+  if ui.is_pressed(:char('?'), help: "hint") { round.game.take_hint() }
 }
 
 fn handle_leaving(edit state: App, is_solved: Bool) {
@@ -101,11 +107,17 @@ fn show_keys(title: Str, keys: [Key]) {
 }
 
 fn show_status(round: Round) {
-  if round.game.is_solved() {
-    ui.label("Solved! Press Enter for the next puzzle.", style: Style { color: :green, bold: true })
-  } else {
-    ui.label(round.notice, style: Style { color: :yellow })
-  }
+  points = round.game.points() else return ui.label(round.notice, style: Style { color: :yellow })
+  verdict = against_par(round.game.keys.size - round.game.puzzle.par())
+  ui.label(
+    "{score.stars(points)}  Solved {verdict}: {points.with_noun("point", "points")}. Enter for the next puzzle.",
+    style: Style { color: :green, bold: true },
+  )
+}
+
+fn against_par(extra_keys: Int) -> Text {
+  if extra_keys == 0 { return "at par" }
+  "{extra_keys.abs()} {if extra_keys < 0 { "under" } else { "over" }} par"
 }
 
 fn show_legend() {

@@ -43,7 +43,7 @@ test "each line is shown above its goal, and is ticked once it matches" {
   expect screen_after("").contains("goal   r e d · f o x e s")
     and not screen_after("").contains("✓")
   screen = screen_after("\t\x7f")
-  expect screen.count("✓") == 2 and screen.contains("Solved!")
+  expect screen.count("✓") == 2 and screen.contains("★★★  Solved at par: 100 points")
 }
 
 test "Ctrl-Z undoes a key, and Ctrl-R undoes them all" {
@@ -68,7 +68,7 @@ test "the keys that were pressed are counted and listed, the latest last" {
 
 test "the menu starts the level that's chosen, and the largest fits the screen" {
   var state = App.new(1)
-  screen = type_into(edit state, [down.repeat(9), "\r"])
+  screen = type_into(edit state, [down.repeat(9), "\r?"])
   expect screen.contains("7  Knot") and screen.count("┃") == 5 and screen.count("goal") == 5
   expect not screen.contains("…")
 }
@@ -88,4 +88,14 @@ test "a screen of any size can be drawn" (columns: u8, rows: u8, is_in_menu: Boo
   var state = App { ..playing(), is_in_menu }, session = ui.Session.new((Int(columns), Int(rows)))
   session.send_keys("\tabc")
   _ = render(edit session, edit state)
+}
+
+test "a hint shows the next recorded key, and costs points" {
+  expect screen_after("?").contains("hint   Tab\n")
+    and screen_after("??").contains("hint   Tab Bksp")
+  expect screen_after("?\t\x7f").contains("★☆☆  Solved at par: 50 points")
+}
+
+test "extra keys cost points" {
+  expect screen_after("\x1b[C\t\x7f").contains("★★☆  Solved 1 over par: 66 points")
 }
