@@ -1,6 +1,6 @@
-// Boards as plain text. In "sle|ePy cats", the bar is a caret and the capital is a locked letter. A
-// locked space is an underscore.
-import ./board { Board, Caret, Glyph, Letter }
+// Boards and keys as plain text. In "sle|ePy cats", the bar is a caret and the capital is a locked
+// letter. A locked space is an underscore.
+import ./board { Board, Caret, Glyph, Key, Letter }
 
 // Returns none if a line has a character that the notation doesn't use.
 pub fn parse_board(rows: [Text]) -> Board? {
@@ -35,6 +35,44 @@ pub fn format_board(shown: Board) -> List<Text> {
 
   rows
 }
+
+pub fn format_text(line: [Glyph]) -> Text {
+  var text = ""
+  for glyph in line { text.push(glyph) }
+  text
+}
+
+pub table format_key(key: Key) -> u8 {
+  :move(:left)            => '<'
+  :move(:right)           => '>'
+  :move(:home)            => '['
+  :move(:end)             => ']'
+  :move(:word_left)       => '('
+  :move(:word_right)      => ')'
+  :move(:up)              => '^'
+  :move(:down)            => 'V'
+  :change(:backspace)     => '-'
+  :change(:delete)        => 'X'
+  :change(:insert(glyph)) => glyph
+}
+
+pub fn parse_key(byte: u8) -> Key? {
+  match byte {
+    '<' => :move(:left)
+    '>' => :move(:right)
+    '[' => :move(:home)
+    ']' => :move(:end)
+    '(' => :move(:word_left)
+    ')' => :move(:word_right)
+    '^' => :move(:up)
+    'V' => :move(:down)
+    '-' => :change(:backspace)
+    'X' => :change(:delete)
+    else => :change(:insert(try Glyph.of(byte)))
+  }
+}
+
+claim every key: Key { parse_key(format_key(key)) == key }
 
 fn parse_letter(byte: u8) -> Letter? {
   if byte == '_' { return Letter { glyph: ' ', is_locked: true } }

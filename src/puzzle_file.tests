@@ -1,0 +1,82 @@
+import random
+import system { FakeDisk }
+import tasks
+import ./board { Key }
+import ./generator
+import ./levels { Level }
+import ./samples { small_puzzle }
+
+with Fs, Disk, FileInfo, FileControl = FakeDisk.new()
+
+const small_file = """
+  \{
+    "lines": [
+      "|sleepyy cats",
+      "|redd Foxes"
+    ],
+    "goal": [
+      "sleepy cats",
+      "red foxes"
+    ],
+    "solution": "KS0="
+  }
+
+  """
+
+test "a file shows the lines and hides the solution" {
+  expect encode(small_puzzle()) == small_file and decode(small_file) == small_puzzle()
+}
+
+test "a puzzle of every level reads back the same" {
+  var rng = random.new(5)
+  built = generator.generate(edit rng, each(Level.all))
+  expect decode(encode(built)) == built
+}
+
+test "any solution reads back the same" (keys: List<Key>) {
+  start = samples.board("a|b_C/|/ dE f|")
+  made = Puzzle.new(start, start.after_all(keys).text(), keys) catch :already_solved { return }
+  expect decode(encode(made)) == made
+}
+
+test "a file that was tampered with is refused" {
+  (from, to) = each(
+    ("red foxes", "red boxes"),
+    ("|redd", "reDD|"),
+    ("|redd", "redd"),
+    ("|redd", "|r3dd"),
+    ("red foxes", "r3d foxes"),
+    ("KS0=", "KQ=="),
+    ("KS0=", "KS0h"),
+    ("goal", "aim"),
+  )
+  expect decode(small_file.replace(from, to)) fails Invalid { .. }
+}
+
+test "saving never replaces a file" {
+  Fs.files["carets-1.json"] = copy "shopping list".bytes
+  expect save(small_puzzle()) == "carets-2.json"
+  expect Fs.files["carets-1.json"] == "shopping list" and Fs.files["carets-2.json"] == small_file
+}
+
+test "games that save at the same time each get a file" {
+  names = tasks.map([1, 2, 3], _ => save(small_puzzle()))
+  expect names.sorted() == ["carets-1.json", "carets-2.json", "carets-3.json"]
+}
+
+test "a power cut leaves a whole puzzle or none" {
+  Disk.power_loss_after = each(0..8)
+  is_saved = {
+    _ = save(small_puzzle())
+    true
+  } catch _ {
+    false
+  }
+
+  Disk.restart(each(0..10))
+  if Fs.files.get("carets-1.json") is some(contents) {
+    expect contents == small_file
+  } else {
+    expect not is_saved
+  }
+}
