@@ -43,3 +43,9 @@ pub fn Game.hinted_keys(self) -> [Key] { @puzzle.solution[..@hints] }
 pub fn Game.points(self) -> Int? {
   if @is_solved() { score.points(@puzzle.par(), @keys.size, @hints) } else { none }
 }
+
+// The puzzle to give a friend. If she has beaten par, her keys become its recorded solution.
+pub fn Game.puzzle_to_share(self) -> Puzzle {
+  if not (@is_solved() and @keys.size < @puzzle.par()) { return @puzzle }
+  Puzzle.new(@puzzle.start, @puzzle.goal, @keys) catch _ { panic("her keys solved it") }
+}

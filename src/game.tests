@@ -44,6 +44,20 @@ test "hints end with the whole solution" {
   expect game.hinted_keys() == small_puzzle().solution
 }
 
+test "a friend gets the shorter of the two solutions" {
+  short = small_puzzle()
+  long = Puzzle.new(short.start, short.goal, [Key.move(:right)] + short.solution)
+  for (recorded, played) in [(long, short), (short, long)] {
+    var game = Game.new(recorded)
+    for key in played.solution {
+      expect game.puzzle_to_share() == recorded
+      game.press(key)
+    }
+
+    expect game.puzzle_to_share() == short
+  }
+}
+
 type Step = press(Key) | undo | restart
 
 test "undo agrees with a stack of earlier boards" (steps: List<Step>) {

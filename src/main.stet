@@ -1,4 +1,4 @@
-// carets
+// carets [FILE]
 //
 // Runs the game on the terminal until the player quits.
 import cli
@@ -7,12 +7,16 @@ import screen_io { ScreenIo }
 import terminal
 import extra/term_ui as ui
 import ./app { App }
+import ./puzzle_file
 import ./view
 
 // A puzzle in which several carets obey the same keys.
-data Options is cli.Cli {
-  seed: Int?,  // deal the same puzzles each time
+data Options {
+  file: cli.File?,  // a puzzle that a friend saved
+  seed: Int?,       // deal the same puzzles each time
 }
+
+Options is cli.Cli { file as "FILE" }
 
 // How long the program has to finish after a signal such as SIGTERM.
 const time_to_stop = 5s
@@ -33,6 +37,16 @@ fn run_on_screen(edit app: App) -> ui.Ending {
 fn main() -> u8 {
   options = cli.read<Options>("carets") catch e { return cli.report(e) }
   var app = App.new(options.seed else Random.below(Int.max_value()))
+  if options.file is some(file) {
+    app.open(puzzle_file.decode(io.read(file.path())) catch e {
+      return match e {
+        io.Error(problem) => io.report(1, "carets: can't read the puzzle: {problem}")
+        puzzle_file.Invalid(problem) =>
+          io.report(1, "carets: can't play that file: {problem.reason}")
+      }
+    })
+  }
+
   ending = run_on_screen(edit app) catch e {
     return io.report(1, "carets: can't use the terminal: {e}")
   }

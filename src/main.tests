@@ -1,9 +1,11 @@
 // These tests run the real main on a fake terminal. Time is simulated, so waiting takes no time.
 import sockets { FakeSignals }
-import system { FakeEnv, FakeLog, FakeStdin, FakeStdout }
+import system { FakeDisk, FakeEnv, FakeLog, FakeStdin, FakeStdout }
 import unix { FakeTerminal }
+import ./samples { small_puzzle }
 
 with Env = FakeEnv.new(),
+  Fs, Disk, FileInfo, FileControl = FakeDisk.new(),
   Log = FakeLog.new(),
   Signals = FakeSignals.new(),
   Stdin = FakeStdin { input: [], stays_open: true },
@@ -36,4 +38,21 @@ test "the terminal is put back after SIGTERM" {
 test "it says so if there's no terminal" {
   Terminal.attached = false
   expect main() == 1 and Log.lines.any(line => line.contains("can't use the terminal"))
+}
+
+test "a friend's puzzle can be solved, and Enter then opens the menu" {
+  run_as_written()
+  Env.arguments = [puzzle_file.save(small_puzzle())]
+  Stdin.after(1s, "\t\x7f")
+  Stdin.after(2s, "\rq")
+  expect main() == 0 and Stdout.out.contains("Solved")
+}
+
+test "a file that's missing or isn't a puzzle is reported before the screen opens" {
+  run_as_written()
+  Fs.files["list.txt"] = copy "shopping list".bytes
+  (name, message) =
+    each(("gone.json", "can't read the puzzle"), ("list.txt", "can't play that file"))
+  Env.arguments = [name]
+  expect main() == 1 and Stdout.out.is_empty() and Log.lines.any(line => line.contains(message))
 }

@@ -4,8 +4,10 @@ import extra/tui { Run, Style }
 import ./app { App, Round }
 import ./board { Key }
 import ./board_view
+import ./game { Game }
 import ./keyboard
 import ./levels { Level }
+import ./puzzle_file
 import ./score
 
 const title_style = Style { color: :cyan, bold: true }
@@ -65,12 +67,19 @@ fn show_round(edit round: Round) {
   }
 
   show_keys("keys", round.game.keys)
-  show_status(round)
-  show_legend()
+  ui.label(round.notice, style: Style { color: :yellow })
+  if round.game.points() is some(points) { show_result(round.game, points) } else { show_legend() }
 
   if ui.is_pressed(:char('z'), mods: :ctrl, help: "undo") { round.undo() }
   if ui.is_pressed(:char('r'), mods: :ctrl, help: "restart") { round.restart() }
   if ui.is_pressed(:char('?'), help: "hint") { round.game.take_hint() }
+  if ui.is_pressed(:char('s'), mods: :ctrl, help: "save") { round.notice = save(round.game) }
+}
+
+// Returns what to tell the player.
+fn save(played: Game) -> Text {
+  name = puzzle_file.save(played.puzzle_to_share()) catch e { return "Not saved: {e}" }
+  "Saved. A friend can play it with: carets {name}"
 }
 
 fn handle_leaving(edit state: App, is_solved: Bool) {
@@ -80,19 +89,20 @@ fn handle_leaving(edit state: App, is_solved: Bool) {
 }
 
 fn show_heading(round: Round) {
-  game = round.game
-  is_over_par = game.keys.size > game.puzzle.par()
+  played = round.game
+  is_over_par = played.keys.size > played.puzzle.par()
+  title = round.level.map(level => "{Int(level) + 1}  {level.title}") else "A friend's puzzle"
   ui.row(gap: 3, () => {
-    ui.label("{Int(round.level) + 1}  {round.level.title}", style: title_style)
+    ui.label(title, style: title_style)
     ui.spacer()
-    ui.label(game.board.carets.size.with_noun("caret", "carets"))
-    ui.label("{game.keys.size.with_noun("key", "keys")}, par {game.puzzle.par()}", style: Style {
-      bold: true,
-      color: if is_over_par { :yellow } else { :usual },
-    })
+    ui.label(played.board.carets.size.with_noun("caret", "carets"))
+    ui.label(
+      "{played.keys.size.with_noun("key", "keys")}, par {played.puzzle.par()}",
+      style: Style { bold: true, color: if is_over_par { :yellow } else { :usual } },
+    )
   })
 
-  ui.label(round.level.lesson, style: muted)
+  ui.label(round.level?.lesson else Level.lockstep.lesson, style: muted)
 }
 
 // Shows as many of the latest keys as fit.
@@ -106,13 +116,13 @@ fn show_keys(title: Str, keys: [Key]) {
   })
 }
 
-fn show_status(round: Round) {
-  points = round.game.points() else return ui.label(round.notice, style: Style { color: :yellow })
-  verdict = against_par(round.game.keys.size - round.game.puzzle.par())
+fn show_result(played: Game, points: Int) {
+  verdict = against_par(played.keys.size - played.puzzle.par())
   ui.label(
-    "{score.stars(points)}  Solved {verdict}: {points.with_noun("point", "points")}. Enter for the next puzzle.",
+    "{score.stars(points)}  Solved {verdict}: {points.with_noun("point", "points")}",
     style: Style { color: :green, bold: true },
   )
+  show_pairs([("Enter", "go on"), ("Ctrl-S", "save it for a friend")])
 }
 
 fn against_par(extra_keys: Int) -> Text {

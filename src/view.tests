@@ -1,6 +1,8 @@
 // A Session runs the view with no terminal.
-import ./game { Game }
+import system { FakeDisk }
 import ./samples { small_puzzle }
+
+with Fs, Disk, FileInfo, FileControl = FakeDisk.new()
 
 const down = "\x1b[B"
 const escape = "\x1b"
@@ -98,4 +100,15 @@ test "a hint shows the next recorded key, and costs points" {
 
 test "extra keys cost points" {
   expect screen_after("\x1b[C\t\x7f").contains("★★☆  Solved 1 over par: 66 points")
+}
+
+test "Ctrl-S saves the puzzle as it began, and names the file" {
+  expect screen_after("\tx\x13").contains("carets carets-1.json")
+  expect puzzle_file.decode(Fs.files["carets-1.json"]) == small_puzzle()
+}
+
+test "a save that fails says so, and the game goes on" {
+  Fs.free_bytes = 0
+  expect screen_after("\x13").contains("Not saved")
+    and screen_after("\x13\t\x7f").contains("Solved")
 }

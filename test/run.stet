@@ -1,6 +1,6 @@
 // Types into the built program, PROGRAM, on a terminal of its own, and checks what it draws.
 //
-// Keep this to starting, a key or two and quitting. Test whole screens with a ui.Session.
+// One run saves a puzzle of the largest level, and a second opens it.
 import exec
 import net
 import settings
@@ -15,26 +15,25 @@ fn wait_for(terminal: net.Conn, edit screen: tui.Pane, text: Str) {
   }
 }
 
-fn main() {
-  program = settings.program("PROGRAM") else panic("PROGRAM isn't set")
-  options = exec.Start {
+fn options() -> exec.Start {
+  exec.Start {
     input: :terminal,
     output: :terminal,
     rows: 24,
     columns: 80,
     input_permit: exec.any_input(),
   }
+}
 
-  :started(child) = exec.start(program, options) else panic("it didn't start")
+// Types each group of keys and waits for its text, and then leaves by the menu.
+fn play(child: exec.Child, steps: [(Str, Str)]) {
   terminal = Exec.stream(child, :input) else panic("it has no terminal")
   var screen = tui.Pane.new(80, 24, 0)
-  wait_for(terminal, edit screen, "Word jumps")
-  terminal.add("\r".bytes)
-  wait_for(terminal, edit screen, "0 keys")
-  terminal.add("\t".bytes)
-  wait_for(terminal, edit screen, "1 key,")
-  terminal.add("\x1a".bytes)  // Ctrl-Z has to undo, and not suspend.
-  wait_for(terminal, edit screen, "0 keys")
+  for (keys, text) in steps {
+    terminal.add(keys.bytes)
+    wait_for(terminal, edit screen, text)
+  }
+
   terminal.add("\x1b".bytes)
   wait_for(terminal, edit screen, "Word jumps")
   terminal.add("q".bytes)
@@ -42,4 +41,21 @@ fn main() {
   // Read to the end, since it can't end while the terminal's buffer is full.
   while tasks.limit_waits(10s, () => terminal.next()) is not none {}
   if not exec.wait_for_end(child) is :exited(0) { panic("it didn't end cleanly") }
+}
+
+fn main() {
+  program = settings.program("PROGRAM") else panic("PROGRAM isn't set")
+
+  // A terminal would take Ctrl-Z to suspend and Ctrl-S to pause, unless the game claims them.
+  :started(player) = exec.start(program, options()) else panic("it didn't start")
+  play(player, [
+    ("", "Word jumps"),
+    ("\x1b[F\r", "5 carets   0 keys"),
+    ("\t", "1 key,"),
+    ("\x1a", "0 keys"),
+    ("\x13", "carets carets-1.json"),
+  ])
+
+  :started(friend) = exec.start("{program} carets-1.json", options()) else panic("it didn't start")
+  play(friend, [("", "A friend's puzzle"), ("x".repeat(500), "500 keys"), ("\x1a", "499 keys")])
 }
