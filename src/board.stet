@@ -1,4 +1,5 @@
 // The lines, their carets, and what one key does to them.
+part board_spec
 
 // What a line is made of: a lower-case letter or a space.
 pub type Glyph = u8 where it is 'a'..='z' | ' '
@@ -35,14 +36,53 @@ pub fn Board.text(self) -> List<List<Glyph>> {
 }
 
 pub fn Board.after_all(self, keys: [Key]) -> Board {
+  claim identical(result, played(self, keys))
+
   var current = copy self
-  for key in keys { current = current.after(key) }
+  for done, key in keys {
+    invariant identical(current, played(self, keys[..done]))
+
+    current = current.after(key)
+  }
+
   current
 }
 
 // The board after every caret has obeyed this key. They all act on the text as it was before the
 // key, so it doesn't matter which is handled first.
 pub fn Board.after(self, key: Key) -> Board {
+  // Every caret obeys the key, and there's no caret that didn't come from an earlier one.
+  claim every caret in @carets {
+    any landed in result.carets { lands_on(self, key, caret, landed) }
+  }
+
+  claim every landed in result.carets {
+    any caret in @carets { lands_on(self, key, caret, landed) }
+  }
+
+  // Carets never split, and never all vanish.
+  claim result.carets.size <= @carets.size
+  claim if @carets.size > 0 { result.carets.size > 0 }
+
+  // A move leaves the text alone, and an edit changes it just where the carets are.
+  claim result.lines.size == @lines.size
+  claim if key is :move(_) { result.lines == @lines }
+  claim if key is :change(change) {
+    every row in 0..@lines.size {
+      result.lines[row] == edited_up_to(self, change, row, @lines[row].size)
+    }
+  }
+
+  // Typing leaves the letter just left of every caret.
+  claim if key is :change(:insert(glyph)) {
+    every caret in result.carets {
+      caret.column > 0 and result.lines[caret.row][caret.column - 1] == Letter { glyph }
+    }
+  }
+
+  // No locked letter is lost, added or reordered.
+  claim every row in 0..@lines.size { locks(result.lines[row]) == locks(@lines[row]) }
+
   match key {
     :move(move) => @after_move(move)
     :change(change) => @after_edit(change)
@@ -58,6 +98,19 @@ fn Board.after_move(self, move: Move) -> Board {
 // Where a move takes one caret. It doesn't depend on the other carets.
 pub fn Board.destination(self, caret: Caret, move: Move) -> Caret {
   require caret.row < @lines.size and caret.column <= @lines[caret.row].size
+
+  // Only Up and Down change lines, and nothing wraps.
+  claim result.row < @lines.size and result.column <= @lines[result.row].size
+  claim result.row
+    == if move is :up and caret.row > 0 {
+      caret.row - 1
+    } else if move is :down and caret.row + 1 < @lines.size {
+      caret.row + 1
+    } else {
+      caret.row
+    }
+
+  claim is_column_after(move, caret.column, result.column, @lines[result.row])
 
   line = @lines[caret.row]
   row = match move {
@@ -102,6 +155,9 @@ fn word_end(line: [Letter], from: Size) -> Size {
 fn Board.after_edit(self, change: Edit) -> Board {
   var lines = List<List<Letter>>(), columns = List<List<Size>>()
   for row in 0..@lines.size {
+    invariant lines.size == row and columns.size == row
+    invariant every done in 0..row { is_edited(self, change, done, lines[done], columns[done]) }
+
     (letters, new_columns) = @edited_line(row, change)
     lines.push(letters)
     columns.push(new_columns)
@@ -109,6 +165,12 @@ fn Board.after_edit(self, change: Edit) -> Board {
 
   var carets = Set<Caret>()
   for caret in @carets {
+    invariant every placed in carets {
+      placed.row < lines.size and placed.column <= lines[placed.row].size
+    }
+
+    prove is_edited(self, change, caret.row, lines[caret.row], columns[caret.row])
+    prove columns[caret.row][caret.column] <= lines[caret.row].size
     carets.add(Caret { row: caret.row, column: columns[caret.row][caret.column] })
   }
 
@@ -119,9 +181,25 @@ fn Board.after_edit(self, change: Edit) -> Board {
 fn Board.edited_line(self, row: Size, change: Edit) -> (List<Letter>, List<Size>) {
   require row < @lines.size
 
+  claim is_edited(self, change, row, result.0, result.1)
+
   line = @lines[row]
   var letters = List<Letter>(), columns = List<Size>()
   for column in 0..line.size + 1 {
+    invariant letters
+      == if column == 0 {
+        []
+      } else {
+        edited_up_to(self, change, row, column - 1) + survivor(self, change, row, column - 1)
+      }
+
+    invariant locks(letters) == locks(line[..min(column, line.size)])
+    invariant columns.size == column
+    invariant shows_typing(self, change, row, letters, columns)
+    invariant every earlier, moved in columns {
+      moved == edited_up_to(self, change, row, earlier).size and moved <= letters.size
+    }
+
     if change is :insert(glyph) and @has_caret(row, column) { letters.push(Letter { glyph }) }
     columns.push(letters.size)
     if line.get(column) is some(letter)

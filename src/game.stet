@@ -1,5 +1,5 @@
 // One player's attempt at a puzzle.
-import ./board { Board, Key }
+import ./board { Board, Key, played }
 import ./puzzle { Puzzle }
 import ./score
 
@@ -11,6 +11,9 @@ pub type Game {
   pub readonly board: Board,
   pub readonly hints: Size = 0,
 }
+  // The board is just what the counted keys make of the start.
+  claim identical(@board, played(@puzzle.start, @keys))
+  claim @hints <= @puzzle.solution.size
 
 pub fn Game.new(take puzzle: Puzzle) -> Game { Game { board: puzzle.start, puzzle, keys: [] } }
 
@@ -18,6 +21,12 @@ pub fn Game.is_solved(self) -> Bool { @board.text() == @puzzle.goal }
 
 // A solved game takes no more keys, so one too many can't spoil it.
 pub fn Game.press(edit self, key: Key) {
+  claim if (old self).is_solved() {
+    identical(self, old self)
+  } else {
+    identical(@board, (old @board).after(key)) and @keys == old @keys + [key]
+  }
+
   if @is_solved() { return }
   @board = @board.after(key)
   @keys.push(key)
@@ -25,10 +34,16 @@ pub fn Game.press(edit self, key: Key) {
 
 // Playing the earlier keys again brings back whatever the last one deleted or merged.
 pub fn Game.undo(edit self) {
+  claim @keys == (old @keys)[..max(old @keys.size - 1, 0)]
+  claim identical(@puzzle, old @puzzle) and @hints == old @hints
+
   if @keys.pop() is not none { @board = @puzzle.start.after_all(@keys) }
 }
 
 pub fn Game.restart(edit self) {
+  claim identical(@board, (old @puzzle).start) and @keys.is_empty()
+  claim identical(@puzzle, old @puzzle) and @hints == old @hints
+
   @keys.clear()
   @board = @puzzle.start
 }
@@ -46,6 +61,29 @@ pub fn Game.points(self) -> Int? {
 
 // The puzzle to give a friend. If she has beaten par, her keys become its recorded solution.
 pub fn Game.puzzle_to_share(self) -> Puzzle {
+  claim result.start == @puzzle.start and result.goal == @puzzle.goal
+  claim result.solution.size <= @puzzle.solution.size
+
   if not (@is_solved() and @keys.size < @puzzle.par()) { return @puzzle }
   Puzzle.new(@puzzle.start, @puzzle.goal, @keys) catch _ { panic("her keys solved it") }
+}
+
+// Undo puts back the whole game as it was before the key: text, locks, carets and count.
+pub fn undo_restores(before: Game, key: Key) -> ProofOnly<Bool> {
+  require not before.is_solved()
+
+  claim result
+
+  var game = copy before
+  game.press(key)
+  game.undo()
+  proof_only(identical(game, before))
+}
+
+// Fewer keys and hints never score less on the same puzzle.
+pub proof fn better_never_scores_less(better: Game, worse: Game) {
+  require better.is_solved(), worse.is_solved(), better.puzzle == worse.puzzle
+  require better.keys.size <= worse.keys.size, better.hints <= worse.hints
+
+  claim better.points() is some(more) and worse.points() is some(fewer) and more >= fewer
 }

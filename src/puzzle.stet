@@ -1,11 +1,14 @@
 // A puzzle, which can't be made without a solution.
-import ./board { Board, Glyph, Key }
+import ./board { Board, Glyph, Key, played }
 
 pub type Puzzle {
   pub readonly start: Board,
   pub readonly goal: List<List<Glyph>>,
   pub readonly solution: List<Key>,
 }
+  // The recorded solution reaches the goal, and the start isn't there already.
+  claim played(@start, @solution).text() == @goal
+  claim @start.text() != @goal
 
 pub table Flaw     | message: LogLine {
   misplaced_carets | "each line has to start with one caret"

@@ -4,6 +4,11 @@
 pub fn points(par: Size, keys: Size, hints: Size) -> Int {
   require keys > 0, hints <= par
 
+  // Full marks take a solution as good as par.
+  claim if par > 0 and hints == 0 { (result >= 100) == (keys <= par) }
+  claim if keys > par { result < 100 }
+  claim result >= 0
+
   100 * (par - hints) / keys
 }
 
