@@ -39,12 +39,7 @@ pub fn Board.after_all(self, keys: [Key]) -> Board {
   claim identical(result, played(self, keys))
 
   var current = copy self
-  for done, key in keys {
-    invariant identical(current, played(self, keys[..done]))
-
-    current = current.after(key)
-  }
-
+  for key in keys { current = current.after(key) }
   current
 }
 

@@ -125,19 +125,12 @@ proof fn carets_carry_over(a: Board, b: Board, key: Key, after_a: Set<Caret>, af
 
   claim every landed in after_a { after_b.has(landed) }
 
-  prove every caret in a.carets { b.carets.has(caret) }
-
-  match key {
-    :move(move) => {
-      prove every caret in a.carets { a.destination(caret, move) == b.destination(caret, move) }
-    }
-    :change(change) => {
-      prove every caret in a.carets {
-        edited_up_to(a, change, caret.row, caret.column)
-          == edited_up_to(b, change, caret.row, caret.column)
-      } by {
-        edits_agree(a, b, change, caret.row, caret.column)
-      }
+  if key is :change(change) {
+    prove every caret in a.carets {
+      edited_up_to(a, change, caret.row, caret.column)
+        == edited_up_to(b, change, caret.row, caret.column)
+    } by {
+      edits_agree(a, b, change, caret.row, caret.column)
     }
   }
 }
