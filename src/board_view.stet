@@ -3,7 +3,7 @@
 import diff
 import extra/term_ui as ui
 import extra/tui { Run, Style }
-import ./board { Board, Glyph }
+import ./board { Board, Glyph, Letter }
 
 const caret_style = Style { color: :cyan, bold: true }
 const locked_style = Style { color: :black, background: :yellow, underline: true }
@@ -26,7 +26,7 @@ pub fn show(current: Board, goal: [List<Glyph>]) {
     gap = if rows >= 3 * goal.size - 1 { 1 } else { 0 }
     ui.scroll("board", takes_focus: false, () => ui.column(gap: gap, () => {
       for row, wanted in goal {
-        mistakes = find_mistakes(text[row], wanted)
+        mistakes = find_mistakes(current.lines[row], wanted)
         first_column = scroll_offset(current, row, columns - margin)
         ui.column(() => {
           mark = if text[row] == wanted { "   ✓" } else { "" }
@@ -59,17 +59,24 @@ fn scroll_offset(current: Board, row: Size, width: Int) -> Size {
   max(2 * column - width * 2 / 3, 0)
 }
 
-fn find_mistakes(line: [Glyph], goal: [Glyph]) -> Mistakes {
+fn find_mistakes(line: [Letter], goal: [Glyph]) -> Mistakes {
   var mistakes = Mistakes {}
-  for change in diff.items(line, goal) {
+  for change in diff.items(line.map(letter => letter.glyph), goal) {
     match change {
       :same(_, _) => {}
-      :removed(column) => mistakes.extra.add(column)
+      :removed(column) => mistakes.extra.add(unlocked_twin(line, column))
       :added(column) => mistakes.missing.add(column)
     }
   }
 
   mistakes
+}
+
+// Either half of a doubled letter could be called the extra one, so this picks one that can go.
+fn unlocked_twin(line: [Letter], column: Size) -> Size {
+  twin = Letter { glyph: line[column].glyph, is_locked: false }
+  [column, column - 1, column + 1].first_where(at => line.get(at) == twin).map(at => Size(at))
+    else column
 }
 
 fn line_runs(current: Board, row: Size, mistakes: Mistakes) -> List<Run> {
