@@ -32,6 +32,12 @@ pub fn Board.has_caret(self, row: Size, column: Size) -> Bool { @carets.has(Care
 
 // What the lines say, without their locks and carets.
 pub fn Board.text(self) -> List<List<Glyph>> {
+  claim result.size == @lines.size
+  claim every row, line in @lines {
+    result[row].size == line.size
+      and every column, letter in line { result[row][column] == letter.glyph }
+  }
+
   @lines.map(line => line.map(letter => letter.glyph))
 }
 

@@ -56,6 +56,11 @@ pub fn Game.hinted_keys(self) -> [Key] { @puzzle.solution[..@hints] }
 
 // Returns none until the puzzle is solved.
 pub fn Game.points(self) -> Int? {
+  claim (result is not none) == (played(@puzzle.start, @keys).text() == @puzzle.goal)
+  claim if result is some(earned) and @hints == 0 {
+    (earned >= 100) == (@keys.size <= @puzzle.solution.size)
+  }
+
   if @is_solved() { score.points(@puzzle.par(), @keys.size, @hints) } else { none }
 }
 
