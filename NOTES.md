@@ -12,3 +12,18 @@
 5. **Undo puts back exactly what I had:** the text, the locks and every caret, even those that had merged.
 6. **A better solution never scores less.**
 7. **My friend gets the puzzle that I saved,** and saving never replaces another file.
+
+## Other rules
+- Up and Down keep a caret's column, or go to the end of a shorter line. They don't remember an earlier column.
+- Backspace and Delete never join lines, and a caret that meets a lock stays where it is. Carets and typing pass locks freely.
+- A capital is typed in lower case. Other characters and pastes are ignored.
+- A puzzle is solved when its text matches, wherever the carets are. It then takes no more keys, until she undoes one or restarts.
+- Every key that she hasn't undone counts, even one that did nothing. Undo and restart are free.
+- A hint shows one more key of the recorded solution, counted from the start and not from where she is. Undo and restart don't take hints back.
+- Every key works on every level. A level only limits the hidden keys, and says which twists they must have.
+- A built puzzle has a mistake on every line, and no stretch of its solution can be dropped or replaced by one key.
+- Enter after a solution goes to the next level, and the last level repeats. After a friend's puzzle it opens the menu.
+- Ctrl-S saves the puzzle as it began, in the first free name of carets-1.json, carets-2.json and so on. If the solution on her screen beats par, it becomes the recorded one, so her friend has to match it.
+- In a file, `|` is a caret, a capital is a locked letter and `_` is a locked space. The solution is in base64, which hides it only from a glance.
+- A file is refused unless each line has one caret, there's something to correct and its solution works.
+- Scores and progress aren't kept between runs.
