@@ -9,6 +9,18 @@ pub type Puzzle {
   // The recorded solution reaches the goal, and the start isn't there already.
   claim played(@start, @solution).text() == @goal
   claim @start.text() != @goal
+  claim is_one_caret_per_line(@start)
+
+spec fn is_one_caret_per_line(start: Board) -> Bool {
+  every row in 0..start.lines.size {
+    any caret in start.carets { caret.row == row }
+  }
+    and every caret in start.carets {
+      every other in start.carets {
+        if other.row == caret.row { other == caret }
+      }
+    }
+}
 
 pub table Flaw     | message: LogLine {
   misplaced_carets | "each line has to start with one caret"
@@ -21,6 +33,17 @@ pub fn Puzzle.new(
   take goal: List<List<Glyph>>,
   take solution: List<Key>,
 ) -> Puzzle {
+  // Every sound puzzle is accepted, just as it was given.
+  claim succeeds
+    == (is_one_caret_per_line(old start)
+      and (old start).text() != old goal
+      and played(old start, old solution).text() == old goal)
+  claim if succeeds {
+    identical(result.start, old start)
+      and result.goal == old goal
+      and result.solution == old solution
+  }
+
   if not has_one_caret_per_line(start) { fail Flaw.misplaced_carets }
   if start.text() == goal { fail Flaw.already_solved }
   if start.after_all(solution).text() != goal { fail Flaw.wrong_solution }
@@ -31,6 +54,24 @@ pub fn Puzzle.new(
 pub fn Puzzle.par(self) -> Size { @solution.size }
 
 fn has_one_caret_per_line(start: Board) -> Bool {
-  rows = Set.of(start.carets.map(caret => caret.row))
-  start.carets.size == start.lines.size and rows.size == start.lines.size
+  claim result == is_one_caret_per_line(start)
+
+  var has_caret = List.filled(start.lines.size, false)
+  for caret in start.carets {
+    invariant has_caret.size == start.lines.size
+    invariant every row, is_taken in has_caret {
+      is_taken == any done in start.carets { not _rest.has(done) and done.row == row }
+    }
+
+    invariant every done in start.carets {
+      every other in start.carets {
+        if not _rest.has(done) and not _rest.has(other) and done.row == other.row { done == other }
+      }
+    }
+
+    if has_caret[caret.row] { return false }
+    has_caret[caret.row] = true
+  }
+
+  has_caret.all(is_taken => is_taken)
 }
