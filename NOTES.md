@@ -25,5 +25,5 @@
 - Enter after a solution goes to the next level, and the last level repeats. After a friend's puzzle it opens the menu.
 - Ctrl-S saves the puzzle as it began, in the first free name of carets-1.json, carets-2.json and so on. If the solution on her screen beats par, it becomes the recorded one, so her friend has to match it.
 - In a file, `|` is a caret, a capital is a locked letter and `_` is a locked space. The solution is in base64, which hides it only from a glance.
-- A file is refused unless each line has one caret, there's something to correct and its solution works.
+- A file is refused unless each line has one caret, its goal has no carets or locks, there's something to correct and its solution works.
 - Scores and progress aren't kept between runs.

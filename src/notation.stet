@@ -36,6 +36,13 @@ pub fn format_board(shown: Board) -> List<Text> {
   rows
 }
 
+// Returns none if the text has a caret, a lock or anything else that isn't a glyph.
+pub fn parse_text(text: Str) -> List<Glyph>? {
+  var line = List<Glyph>()
+  for byte in text.bytes { line.push(try Glyph.of(byte)) }
+  line
+}
+
 pub fn format_text(line: [Glyph]) -> Text {
   var text = ""
   for glyph in line { text.push(glyph) }

@@ -2,7 +2,7 @@
 import io
 import json { Json }
 import ./notation
-import ./puzzle { Puzzle }
+import ./puzzle { Flaw, Puzzle }
 
 // JSON writes bytes as base64, so a glance at the file doesn't give the solution away.
 data Saved { lines: List<Text>, goal: List<Text>, solution: List<u8> }
@@ -24,13 +24,22 @@ pub fn decode(contents: [u8]) -> Puzzle {
   saved = json.decode_saved<Saved>(contents) catch e { fail Invalid { reason: "{e}" } }
   start = notation.parse_board(saved.lines)
     else fail Invalid { reason: "its lines may only have letters, spaces and carets" }
-  goal = notation.parse_board(saved.goal)
-    else fail Invalid { reason: "its goal may only have letters and spaces" }
+
+  // A board would merge two carets on one spot, so they're counted in the text.
+  if not saved.lines.all(line => line.bytes.count(byte => byte == '|') == 1) {
+    fail Invalid { reason: Flaw.misplaced_carets.message }
+  }
+
+  goal = saved.goal.map(line => {
+    notation.parse_text(line)
+      else fail Invalid { reason: "its goal may only have lower-case letters and spaces" }
+  })
+
   solution = saved.solution.map(byte => {
     notation.parse_key(byte) else fail Invalid { reason: "its solution has an unknown key" }
   })
 
-  Puzzle.new(start, goal.text(), solution) catch flaw { fail Invalid { reason: flaw.message } }
+  Puzzle.new(start, goal, solution) catch flaw { fail Invalid { reason: flaw.message } }
 }
 
 // Saves in the working folder, under the first name that's free, and returns that name.

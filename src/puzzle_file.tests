@@ -53,6 +53,21 @@ test "a file that was tampered with is refused" {
   expect decode(small_file.replace(from, to)) fails Invalid { .. }
 }
 
+fn refusal(from: Str, to: Str) -> Text {
+  _ = decode(small_file.replace(from, to)) catch e { return "{e.reason}" }
+  "accepted"
+}
+
+test "a line with two carets is refused, even if they're on one spot" {
+  line = each("||redd Foxes", "|redd Foxes|", "redd Foxes")
+  expect refusal("|redd Foxes", line) == "each line has to start with one caret"
+}
+
+test "a goal with a caret or a lock is refused" {
+  goal = each("|red foxes", "red foxes|", "red Foxes", "red_foxes", "red |Foxes")
+  expect refusal("red foxes", goal) == "its goal may only have lower-case letters and spaces"
+}
+
 test "saving never replaces a file" {
   Fs.files["carets-1.json"] = copy "shopping list".bytes
   expect save(small_puzzle()) == "carets-2.json"
