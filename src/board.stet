@@ -21,6 +21,14 @@ pub type Board { pub readonly lines: List<List<Letter>>, pub readonly carets: Se
 
 // Returns none if a caret is outside the text.
 pub fn Board.of(take lines: List<List<Letter>>, carets: [Caret]) -> Board? {
+  claim (result is not none) == every caret in carets {
+    caret.row < (old lines).size and caret.column <= (old lines)[caret.row].size
+  }
+
+  claim if result is some(made) {
+    made.lines == old lines and every caret: Caret { made.carets.has(caret) == carets.has(caret) }
+  }
+
   if not carets.all(caret => caret.row < lines.size and caret.column <= lines[caret.row].size) {
     return none
   }
