@@ -50,7 +50,7 @@ pub fn Board.text(self) -> List<List<Glyph>> {
 }
 
 pub fn Board.after_all(self, keys: [Key]) -> Board {
-  claim identical(result, played(self, keys))
+  claim identical(result, played(self, keys)) and can_be_played(self, keys)
 
   var current = copy self
   for key in keys { current = current.after(key) }

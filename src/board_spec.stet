@@ -7,6 +7,13 @@ pub spec fn played(start: Board, keys: [Key]) -> Board {
   played(start, keys[..keys.size - 1]).after(last)
 }
 
+// Whether there's room in memory to play these keys. `played` says nothing useful otherwise.
+pub spec fn can_be_played(start: Board, keys: [Key]) -> Bool {
+  last = keys.last() else return true
+  earlier = keys[..keys.size - 1]
+  can_be_played(start, earlier) and played(start, earlier).after(last) returns _
+}
+
 spec fn lands_on(before: Board, key: Key, from: Caret, to: Caret) -> Bool {
   match key {
     :move(move) => to == before.destination(from, move)
@@ -141,4 +148,17 @@ proof fn edits_agree(a: Board, b: Board, change: Edit, row: Size, column: Size) 
   claim edited_up_to(a, change, row, column) == edited_up_to(b, change, row, column)
 
   if column > 0 { edits_agree(a, b, change, row, column - 1) }
+}
+
+// Nor does it matter over a whole sequence of keys.
+pub proof fn order_is_always_ignored(a: Board, b: Board, keys: [Key]) {
+  require a == b, can_be_played(a, keys), can_be_played(b, keys)
+
+  claim played(a, keys) == played(b, keys)
+
+  if keys.last() is some(last) {
+    earlier = keys[..keys.size - 1]
+    order_is_always_ignored(a, b, earlier)
+    order_is_ignored(played(a, earlier), played(b, earlier), last)
+  }
 }

@@ -1,5 +1,5 @@
 // A puzzle, which can't be made without a solution.
-import ./board { Board, Glyph, Key, played }
+import ./board { Board, Glyph, Key, can_be_played, order_is_always_ignored, played }
 
 pub type Puzzle {
   pub readonly start: Board,
@@ -7,19 +7,22 @@ pub type Puzzle {
   pub readonly solution: List<Key>,
 }
   // The recorded solution reaches the goal, and the start isn't there already.
-  claim played(@start, @solution).text() == @goal
+  claim can_be_played(@start, @solution) and played(@start, @solution).text() == @goal
   claim @start.text() != @goal
   claim is_one_caret_per_line(@start)
 
 spec fn is_one_caret_per_line(start: Board) -> Bool {
-  every row in 0..start.lines.size {
+  none_is_bare = every row in 0..start.lines.size {
     any caret in start.carets { caret.row == row }
   }
-    and every caret in start.carets {
-      every other in start.carets {
-        if other.row == caret.row { other == caret }
-      }
+
+  none_is_shared = every caret in start.carets {
+    every other in start.carets {
+      if other.row == caret.row { other == caret }
     }
+  }
+
+  none_is_bare and none_is_shared
 }
 
 pub table Flaw     | message: LogLine {
@@ -44,9 +47,25 @@ pub fn Puzzle.new(
       and result.solution == old solution
   }
 
+  // That includes another puzzle's parts, in whatever order its carets are given.
+  claim every twin: Puzzle {
+    if twin.start == old start and twin.goal == old goal and twin.solution == old solution {
+      succeeds
+    }
+  }
+
   if not has_one_caret_per_line(start) { fail Flaw.misplaced_carets }
   if start.text() == goal { fail Flaw.already_solved }
-  if start.after_all(solution).text() != goal { fail Flaw.wrong_solution }
+  reached = start.after_all(solution)
+  prove every twin: Puzzle {
+    if twin.start == start and twin.solution == solution { reached.text() == twin.goal }
+  } by {
+    if twin.start == start and twin.solution == solution {
+      order_is_always_ignored(start, twin.start, solution)
+    }
+  }
+
+  if reached.text() != goal { fail Flaw.wrong_solution }
   Puzzle { start, goal, solution }
 }
 

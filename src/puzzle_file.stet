@@ -1,6 +1,7 @@
 // Puzzles as files to send to friends.
 import io
 import json { Json }
+import ./board { Caret }
 import ./notation
 import ./puzzle { Flaw, Puzzle }
 
@@ -11,17 +12,34 @@ Saved is Json { is_saved = true }
 pub data Invalid { reason: LogLine }
 
 pub fn encode(shared: Puzzle) -> Text {
-  saved = Saved {
+  // A friend who opens these bytes gets this very puzzle.
+  claim decode(result) == shared
+
+  json.pretty(json.encode(to_saved(shared))) + "\n"
+}
+
+pub fn decode(contents: [u8]) -> Puzzle {
+  from_saved(json.decode_saved<Saved>(contents) catch e { fail Invalid { reason: "{e}" } })
+}
+
+fn to_saved(shared: Puzzle) -> Saved {
+  claim stands_for(result, shared)
+
+  proof one_caret_is_counted(shared)
+  Saved {
     lines: notation.format_board(shared.start),
     goal: shared.goal.map(line => notation.format_text(line)),
     solution: shared.solution.map(key => notation.format_key(key)),
   }
-
-  json.pretty(json.encode(saved)) + "\n"
 }
 
-pub fn decode(contents: [u8]) -> Puzzle {
-  saved = json.decode_saved<Saved>(contents) catch e { fail Invalid { reason: "{e}" } }
+fn from_saved(saved: Saved) -> Puzzle {
+  // A file is accepted just when it stands for a puzzle, so nothing in it is dropped or merged.
+  claim if succeeds { stands_for(saved, result) }
+  claim every meant: Puzzle {
+    if stands_for(saved, meant) { succeeds and result == meant }
+  }
+
   start = notation.parse_board(saved.lines)
     else fail Invalid { reason: "its lines may only have letters, spaces and carets" }
 
@@ -39,6 +57,14 @@ pub fn decode(contents: [u8]) -> Puzzle {
     notation.parse_key(byte) else fail Invalid { reason: "its solution has an unknown key" }
   })
 
+  prove every meant: Puzzle {
+    if stands_for(saved, meant) { meant.start == start }
+  } by {
+    if stands_for(saved, meant) {
+      notation.describes_one_board(saved.lines, meant.start, start)
+    }
+  }
+
   Puzzle.new(start, goal, solution) catch flaw { fail Invalid { reason: flaw.message } }
 }
 
@@ -54,4 +80,34 @@ pub fn save(shared: Puzzle) -> Text {
     io.save_new("./{name}", contents) catch io.Error { reason: :exists, .. } { continue }
     return name
   }
+}
+
+// Whether a file's fields say just what this puzzle is.
+spec fn stands_for(saved: Saved, meant: Puzzle) -> Bool {
+  notation.describes(saved.lines, meant.start)
+    and every line in saved.lines { notation.bars_in(line) == 1 }
+    and saved.goal.size == meant.goal.size
+    and every row, line in saved.goal { notation.is_text_of(line, meant.goal[row]) }
+    and saved.solution.size == meant.solution.size
+    and every at, byte in saved.solution { byte == notation.format_key(meant.solution[at]) }
+}
+
+proof fn one_caret_is_counted(shared: Puzzle) {
+  claim every row, line in shared.start.lines {
+    notation.carets_before(shared.start, row, line.size + 1) == 1
+  }
+
+  prove every caret in shared.start.carets {
+    notation.carets_before(shared.start, caret.row, shared.start.lines[caret.row].size + 1) == 1
+  } by {
+    counted_once(shared, caret, shared.start.lines[caret.row].size + 1)
+  }
+}
+
+proof fn counted_once(shared: Puzzle, caret: Caret, column: Int) {
+  require shared.start.carets.has(caret)
+  claim notation.carets_before(shared.start, caret.row, column)
+    == if caret.column < column { 1 } else { 0 }
+
+  if column > 0 { counted_once(shared, caret, column - 1) }
 }

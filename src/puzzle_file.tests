@@ -1,3 +1,4 @@
+import codec
 import random
 import system { FakeDisk }
 import tasks
@@ -25,6 +26,32 @@ const small_file = """
 
 test "a file shows the lines and hides the solution" {
   expect encode(small_puzzle()) == small_file and decode(small_file) == small_puzzle()
+}
+
+// The round trip would still hold if two keys swapped their codes, but files that were already sent
+// would no longer open.
+test "a file that has every key and mark keeps its meaning" {
+  keys: List<Key> = [
+    :move(:right),
+    :move(:word_right),
+    :change(:backspace),
+    :move(:word_left),
+    :change(:delete),
+    :move(:end),
+    :move(:left),
+    :change(:insert('z')),
+    :move(:down),
+    :move(:home),
+    :move(:up),
+    :change(:insert(' ')),
+  ]
+
+  solution = codec.base64(">)-(X]<zV[^ ")
+  opened = decode(
+    `{"lines":["|ab_Cd","e|f gh"],"goal":["  czd","efz "],"solution":"S"}`.replace("S", solution)
+  )
+  expect opened.solution == keys and opened.start.has_caret(0, 0) and opened.start.has_caret(1, 1)
+  expect opened.start.lines[0].map(letter => letter.is_locked) == [false, false, true, true, false]
 }
 
 test "a puzzle of every level reads back the same" {
