@@ -22,6 +22,12 @@ pub data App {
 pub fn App.new(seed: Int) -> App { App { rng: random.new(seed) } }
 
 pub fn App.open(edit self, take shared: Puzzle) {
+  claim not @is_in_menu
+    and @round is some(round)
+    and identical(round.game.puzzle, old shared)
+    and round.game.keys.is_empty()
+    and round.game.hints == 0
+
   @round = Round { game: Game.new(shared), level: none }
   @is_in_menu = false
 }
@@ -44,6 +50,9 @@ pub fn App.advance(edit self) {
 }
 
 pub fn App.close_menu(edit self) {
+  claim identical(@round, old @round)
+  claim if @round is not none { not @is_in_menu }
+
   if @round is some(round) {
     @selected = round.level else @selected
     @is_in_menu = false
@@ -51,17 +60,57 @@ pub fn App.close_menu(edit self) {
 }
 
 pub fn Round.press(edit self, key: Key) {
+  claim game.is_press(old @game, key, @game) and @level == old @level
+
   if @game.is_solved() { return }
   @notice = twists.of(@game.board, key).first()?.description else ""
   @game.press(key)
 }
 
 pub fn Round.undo(edit self) {
+  claim game.is_undo(old @game, @game) and @level == old @level
+
   @notice.clear()
   @game.undo()
 }
 
 pub fn Round.restart(edit self) {
+  claim game.is_restart(old @game, @game) and @level == old @level
+
   @notice.clear()
   @game.restart()
+}
+
+// Undo takes back a key exactly, even if she asked for a hint in between. The hint stays.
+pub fn undo_restores(before: Round, key: Key, wants_hint: Bool) -> ProofOnly<Bool> {
+  require not before.game.is_solved()
+
+  claim result
+
+  var round = copy before
+  round.press(key)
+  if wants_hint { round.game.take_hint() }
+  spec hints = round.game.hints
+  round.undo()
+  proof_only(
+    identical(round.game.board, before.game.board)
+      and round.game.keys == before.game.keys
+      and round.game.hints == hints
+  )
+}
+
+// Pressing the keys of the recorded solution wins the round, with full marks.
+pub fn solution_wins(recorded: Puzzle) -> Bool {
+  claim result
+
+  var round = Round { game: Game.new(recorded), level: none }
+  for at, key in recorded.solution {
+    invariant identical(round.game.puzzle, recorded) and round.game.hints == 0
+    invariant round.game.keys.size <= at
+    invariant round.game.is_solved() or round.game.keys == recorded.solution[..at]
+
+    round.press(key)
+  }
+
+  round.game.points() is some(points) and points >= 100
 }

@@ -36,7 +36,11 @@ pub fn Board.of(take lines: List<List<Letter>>, carets: [Caret]) -> Board? {
   Board { lines, carets: Set.of(carets) }
 }
 
-pub fn Board.has_caret(self, row: Size, column: Size) -> Bool { @carets.has(Caret { row, column }) }
+pub fn Board.has_caret(self, row: Size, column: Size) -> Bool {
+  claim result == any caret in @carets { caret.row == row and caret.column == column }
+
+  @carets.has(Caret { row, column })
+}
 
 // What the lines say, without their locks and carets.
 pub fn Board.text(self) -> List<List<Glyph>> {

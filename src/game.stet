@@ -15,17 +15,21 @@ pub type Game {
   claim identical(@board, played(@puzzle.start, @keys))
   claim @hints <= @puzzle.solution.size
 
-pub fn Game.new(take puzzle: Puzzle) -> Game { Game { board: puzzle.start, puzzle, keys: [] } }
+pub fn Game.new(take puzzle: Puzzle) -> Game {
+  claim identical(result.puzzle, old puzzle) and result.keys.is_empty() and result.hints == 0
 
-pub fn Game.is_solved(self) -> Bool { @board.text() == @puzzle.goal }
+  Game { board: puzzle.start, puzzle, keys: [] }
+}
+
+pub fn Game.is_solved(self) -> Bool {
+  claim result == (played(@puzzle.start, @keys).text() == @puzzle.goal)
+
+  @board.text() == @puzzle.goal
+}
 
 // A solved game takes no more keys, so one too many can't spoil it.
 pub fn Game.press(edit self, key: Key) {
-  claim if (old self).is_solved() {
-    identical(self, old self)
-  } else {
-    identical(@board, (old @board).after(key)) and @keys == old @keys + [key]
-  }
+  claim is_press(old self, key, self)
 
   if @is_solved() { return }
   @board = @board.after(key)
@@ -34,25 +38,30 @@ pub fn Game.press(edit self, key: Key) {
 
 // Playing the earlier keys again brings back whatever the last one deleted or merged.
 pub fn Game.undo(edit self) {
-  claim @keys == (old @keys)[..max(old @keys.size - 1, 0)]
-  claim identical(@puzzle, old @puzzle) and @hints == old @hints
+  claim is_undo(old self, self)
 
   if @keys.pop() is not none { @board = @puzzle.start.after_all(@keys) }
 }
 
 pub fn Game.restart(edit self) {
-  claim identical(@board, (old @puzzle).start) and @keys.is_empty()
-  claim identical(@puzzle, old @puzzle) and @hints == old @hints
+  claim is_restart(old self, self)
 
   @keys.clear()
   @board = @puzzle.start
 }
 
 pub fn Game.take_hint(edit self) {
+  claim is_hint(old self, self)
+
   if not @is_solved() and @hints < @puzzle.par() { @hints += 1 }
 }
 
-pub fn Game.hinted_keys(self) -> [Key] { @puzzle.solution[..@hints] }
+pub fn Game.hinted_keys(self) -> [Key] {
+  // She sees just the keys that she pays for.
+  claim result.size == @hints and result.is_prefix_of(@puzzle.solution)
+
+  @puzzle.solution[..@hints]
+}
 
 // Returns none until the puzzle is solved.
 pub fn Game.points(self) -> Int? {
@@ -71,6 +80,37 @@ pub fn Game.puzzle_to_share(self) -> Puzzle {
 
   if not (@is_solved() and @keys.size < @puzzle.par()) { return @puzzle }
   Puzzle.new(@puzzle.start, @puzzle.goal, @keys) catch _ { panic("her keys solved it") }
+}
+
+// What each action does to a game. Code that passes one on makes the same claim.
+pub spec fn is_press(before: Game, key: Key, after: Game) -> Bool {
+  if before.is_solved() { return identical(after, before) }
+  identical(after.board, before.board.after(key))
+    and after.keys == before.keys + [key]
+    and keeps_puzzle_and_hints(before, after)
+}
+
+pub spec fn is_undo(before: Game, after: Game) -> Bool {
+  after.keys == before.keys[..max(before.keys.size - 1, 0)]
+    and keeps_puzzle_and_hints(before, after)
+}
+
+pub spec fn is_restart(before: Game, after: Game) -> Bool {
+  identical(after.board, before.puzzle.start)
+    and after.keys.is_empty()
+    and keeps_puzzle_and_hints(before, after)
+}
+
+pub spec fn is_hint(before: Game, after: Game) -> Bool {
+  is_given = not before.is_solved() and before.hints < before.puzzle.solution.size
+  after.hints == before.hints + if is_given { 1 } else { 0 }
+    and identical(after.puzzle, before.puzzle)
+    and identical(after.board, before.board)
+    and after.keys == before.keys
+}
+
+spec fn keeps_puzzle_and_hints(before: Game, after: Game) -> Bool {
+  identical(after.puzzle, before.puzzle) and after.hints == before.hints
 }
 
 // Undo puts back the whole game as it was before the key: text, locks, carets and count.
