@@ -66,6 +66,10 @@ pub fn Game.hinted_keys(self) -> [Key] {
 // Returns none until the puzzle is solved.
 pub fn Game.points(self) -> Int? {
   claim (result is not none) == (played(@puzzle.start, @keys).text() == @puzzle.goal)
+  claim if result is some(earned) {
+    earned * @keys.size <= 100 * (@puzzle.solution.size - @hints) < (earned + 1) * @keys.size
+  }
+
   claim if result is some(earned) and @hints == 0 {
     (earned >= 100) == (@keys.size <= @puzzle.solution.size)
   }
@@ -77,6 +81,8 @@ pub fn Game.points(self) -> Int? {
 pub fn Game.puzzle_to_share(self) -> Puzzle {
   claim result.start == @puzzle.start and result.goal == @puzzle.goal
   claim result.solution.size <= @puzzle.solution.size
+  claim result.solution
+    == if @is_solved() and @keys.size < @puzzle.solution.size { @keys } else { @puzzle.solution }
 
   if not (@is_solved() and @keys.size < @puzzle.par()) { return @puzzle }
   Puzzle.new(@puzzle.start, @puzzle.goal, @keys) catch _ { panic("her keys solved it") }

@@ -18,6 +18,9 @@ data Options {
 
 Options is cli.Cli { file as "FILE" }
 
+// No code in the program can replace or remove a file.
+claim never uses files except [io.read, io.save_new]
+
 // How long the program has to finish after a signal such as SIGTERM.
 const time_to_stop = 5s
 
@@ -35,6 +38,11 @@ fn run_on_screen(edit app: App) -> ui.Ending {
 }
 
 fn main() -> u8 {
+  // A friend plays what's in the file that was read.
+  claim before App.open(_, shared) {
+    any io.read(_, _) returned contents { puzzle_file.decode(contents) == shared }
+  }
+
   options = cli.read<Options>("carets") catch e { return cli.report(e) }
   var app = App.new(options.seed else Random.below(Int.max_value()))
   if options.file is some(file) {

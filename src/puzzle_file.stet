@@ -71,6 +71,8 @@ fn from_saved(saved: Saved) -> Puzzle {
 // Saves in the working folder, under the first name that's free, and returns that name.
 pub fn save(shared: Puzzle) -> Text {
   claim never uses files except [io.save_new]
+  claim before io.save_new(_, written, _) { written == encode(shared) }
+  claim if succeeds { io.save_new returned _ }
 
   contents = encode(shared)
   var number = 0

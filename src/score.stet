@@ -18,6 +18,12 @@ pub table stars(earned: Int) -> Str {
   else    => "★★★"
 }
 
+claim every fewer: Int {
+  every more: Int {
+    if fewer <= more { stars(fewer).count("★") <= stars(more).count("★") }
+  }
+}
+
 test "points follow keys and hints" {
   expect points(par: 8, keys: 8, hints: 0) == 100 and points(par: 8, keys: 16, hints: 0) == 50
   expect points(par: 8, keys: 6, hints: 0) == 133

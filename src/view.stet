@@ -78,6 +78,8 @@ fn show_round(edit round: Round) {
 
 // Returns what to tell the player.
 fn save(played: Game) -> Text {
+  claim before puzzle_file.save(shared) { identical(shared, played.puzzle_to_share()) }
+
   name = puzzle_file.save(played.puzzle_to_share()) catch e { return "Not saved: {e}" }
   "Saved. A friend can play it with: carets {name}"
 }
