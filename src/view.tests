@@ -1,30 +1,30 @@
 // A Session runs the view with no terminal.
 import system { FakeDisk }
-import ./samples { small_puzzle }
+import ./player
+import ./puzzle { Puzzle }
+import ./samples { board, small_puzzle }
 
 with Fs, Disk, FileInfo, FileControl = FakeDisk.new()
 
 const down = "\x1b[B"
 const escape = "\x1b"
 
-fn playing() -> App {
-  App {
-    ..App.new(1),
-    round: Round { game: Game.new(small_puzzle()), level: :lockstep },
-    is_in_menu: false,
-  }
+fn playing(take dealt: Puzzle = small_puzzle()) -> App {
+  App { ..App.new(1), round: Round { game: Game.new(dealt), level: :lockstep }, is_in_menu: false }
 }
 
-fn render(edit session: ui.Session, edit state: App) -> Text {
-  session.render((edit provider) => with ui.View = edit provider { show(edit state) }).text()
+fn render(edit session: ui.Session, edit state: App) -> tui.Frame {
+  session.render((edit provider) => with ui.View = edit provider { show(edit state) })
 }
 
-// Types each group of keys, and returns the text on the screen.
-fn type_into(edit state: App, groups: [Str]) -> Text {
+// Types each group of keys, and returns the screen.
+fn frame_after(edit state: App, groups: [Str]) -> tui.Frame {
   var session = ui.Session.new((80, 24))
   for keys in groups { session.send_keys(keys) }
   render(edit session, edit state)
 }
+
+fn type_into(edit state: App, groups: [Str]) -> Text { frame_after(edit state, groups).text() }
 
 fn screen_after(keys: Str) -> Text {
   var state = playing()
@@ -34,6 +34,68 @@ fn screen_after(keys: Str) -> Text {
 test "a key moves every caret on the screen" {
   screen = screen_after(each("\t", "\x1b[1;5C", "\x1bf"))
   expect screen.contains("s l e e p y y┃· c a t s") and screen.contains("r e d d┃· f o x e s")
+}
+
+// No two keys do the same to this puzzle.
+fn uneven_puzzle() -> Puzzle {
+  start = board("ab cde|fg h/i jK|lmn op/q rs|Tu_v")
+  keys: List<Key> = [:move(:end), :change(:insert('x')), :change(:insert('y'))]
+  Puzzle.new(start, start.after_all(keys).text(), keys)
+}
+
+test "each key on the keyboard does what README.md says" {
+  (name, expected) = each(
+    ("←", "ab cd|efg h/i j|Klmn op/q r|sTu_v"),
+    ("→", "ab cdef|g h/i jKl|mn op/q rsT|u_v"),
+    ("↑", "ab c|de|fg h/i jK|lmn op/q rsTu_v"),
+    ("↓", "ab cdefg h/i jKlm|n op/q rs|Tu_v"),
+    ("Home", "|ab cdefg h/|i jKlmn op/|q rsTu_v"),
+    ("End", "ab cdefg h|/i jKlmn op|/q rsTu_v|"),
+    ("Shift-Tab", "ab |cdefg h/i |jKlmn op/q |rsTu_v"),
+    ("Tab", "ab cdefg| h/i jKlmn| op/q rsTu|_v"),
+    ("Bksp", "ab cd|fg h/i jK|lmn op/q r|Tu_v"),
+    ("Del", "ab cde|g h/i jK|mn op/q rs|Tu_v"),
+    ("Space", "ab cde |fg h/i jK |lmn op/q rs |Tu_v"),
+    ("z", "ab cdez|fg h/i jKz|lmn op/q rsz|Tu_v"),
+  )
+
+  for sent in player.keycap_named(name).sent {
+    var state = playing(uneven_puzzle())
+    expect player.seen_board(frame_after(edit state, [sent])) == expected
+  }
+}
+
+test "every key is pressed once, and is listed by its name" {
+  for keycap in player.keycaps() {
+    for sent in keycap.sent {
+      var state = playing(uneven_puzzle())
+      expect player.listed(frame_after(edit state, [sent]), "keys") == [keycap.name]
+      expect state.round?.game.keys == [keycap.key]
+    }
+  }
+}
+
+test "other keys, pastes and clicks do nothing" {
+  sent = each(
+    "7",
+    "|",
+    "_",
+    "é",
+    "\x1b[2~",
+    "\x1bOP",
+    "\x1b[1;2C",
+    "\x1b[200~ab\x1b[201~",
+    "\x1b[<0;12;4M",
+  )
+  expect screen_after(sent) == screen_after("")
+}
+
+test "a player who follows the hints on the screen solves every level" {
+  var state = App.new(each(1, 2))
+  _ = frame_after(edit state, [down.repeat(each(0..Level.all.size)), "\r"])
+  names = player.listed(frame_after(edit state, ["?".repeat(30)]), "hint")
+  sent = names.map(name => player.keycap_named(name).sent[0]).join("")
+  expect type_into(edit state, [sent]).contains("Solved at par: 0 points")
 }
 
 test "typing and deleting reach every caret, and a lock holds" {

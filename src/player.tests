@@ -1,0 +1,81 @@
+// What a player presses and sees, written from README.md and not from the code that it checks.
+import extra/tui { Frame, Style }
+import ./board { Glyph, Key }
+
+// `name` is what the screen calls a key, and `sent` has each way for a terminal to send it.
+pub data Keycap { key: Key, name: Text, sent: List<Text> }
+
+pub fn keycaps() -> List<Keycap> {
+  named: List<Keycap> = [
+    Keycap { key: :move(:left), name: "←", sent: ["\x1b[D", "\x1bOD"] },
+    Keycap { key: :move(:right), name: "→", sent: ["\x1b[C", "\x1bOC"] },
+    Keycap { key: :move(:up), name: "↑", sent: ["\x1b[A", "\x1bOA"] },
+    Keycap { key: :move(:down), name: "↓", sent: ["\x1b[B", "\x1bOB"] },
+    Keycap { key: :move(:home), name: "Home", sent: ["\x1b[H", "\x1bOH", "\x1b[1~", "\x01"] },
+    Keycap { key: :move(:end), name: "End", sent: ["\x1b[F", "\x1bOF", "\x1b[4~", "\x05"] },
+    Keycap {
+      key: :move(:word_left),
+      name: "Shift-Tab",
+      sent: ["\x1b[Z", "\x1b[1;5D", "\x1b[1;3D", "\x1bb"],
+    },
+    Keycap {
+      key: :move(:word_right),
+      name: "Tab",
+      sent: ["\t", "\x1b[1;5C", "\x1b[1;3C", "\x1bf"],
+    },
+    Keycap { key: :change(:backspace), name: "Bksp", sent: ["\x7f", "\x08"] },
+    Keycap { key: :change(:delete), name: "Del", sent: ["\x1b[3~", "\x04"] },
+    Keycap { key: :change(:insert(' ')), name: "Space", sent: [" "] },
+  ]
+
+  named + "abcdefghijklmnopqrstuvwxyz".bytes.map(letter => {
+    name = "{Char(letter)}"
+    Keycap { key: :change(:insert(Glyph(letter))), name, sent: [name, name.upper_ascii()] }
+  })
+}
+
+pub fn keycap_named(name: Str) -> Keycap {
+  keycaps().first_where(keycap => keycap.name == name) else panic("no key is called {name}")
+}
+
+// The names in the row that starts with this title, which is "keys" or "hint".
+pub fn listed(frame: Frame, title: Str) -> List<Text> {
+  text = frame.text()
+  row = text.lines().first_where(line => line.words().first() == title) else return []
+  row.words().map(word => copy word)[1..]
+}
+
+// The lines in their notation, going by README.md: a locked letter is underlined, on yellow.
+pub fn seen_board(frame: Frame) -> Text {
+  marked_rows(frame, 1, style => style.underline and style.background is :yellow)
+}
+
+// Reads the rows that are this far above each goal, with a capital where the style stands out.
+pub fn marked_rows(frame: Frame, rows_above_goal: Size, is_marked: fn(Style) -> Bool) -> Text {
+  runs = frame.runs()
+  var rows = List<Text>()
+  for at, line in frame.text().lines() {
+    if not line.starts_with("  goal") { continue }
+    cells = runs[at - rows_above_goal].flat_map(
+      run => run.text.char_list().map(char => (char, run.style))
+    )
+    rows.push(
+      cells[min(margin, cells.size)..]
+        .map(((char, style)) => written_cell(char, is_marked(style)))
+        .join("")
+    )
+  }
+
+  rows.join("/")
+}
+
+const margin = 8
+
+fn written_cell(char: Char, is_marked: Bool) -> Text {
+  match char {
+    ' ' => ""
+    '┃' => "|"
+    '·' => if is_marked { "_" } else { " " }
+    else => if is_marked { "{char}".upper_ascii() } else { "{char}" }
+  }
+}
