@@ -23,6 +23,7 @@
 - Every key works on every level. A level only limits the hidden keys, and says which twists they must have.
 - A built puzzle has a mistake on every line, and no stretch of its solution can be dropped or replaced by one key.
 - Enter after a solution goes to the next level, and the last level repeats. After a friend's puzzle it opens the menu.
+- Ctrl-Z only undoes during a puzzle. In the menu it suspends the program, as it does elsewhere in a terminal.
 - Ctrl-S saves the puzzle as it began, in the first free name of carets-1.json, carets-2.json and so on. If the solution on her screen beats par, it becomes the recorded one, so her friend has to match it.
 - In a file, `|` is a caret, a capital is a locked letter and `_` is a locked space. The solution is in base64, which hides it only from a glance.
 - A file is refused unless each line has one caret, its goal has no carets or locks, there's something to correct and its solution works.

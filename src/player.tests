@@ -38,6 +38,10 @@ pub fn keycap_named(name: Str) -> Keycap {
   keycaps().first_where(keycap => keycap.name == name) else panic("no key is called {name}")
 }
 
+pub fn keycap_for(key: Key) -> Keycap {
+  keycaps().first_where(keycap => keycap.key == key) else panic("{key} isn't on the keyboard")
+}
+
 // The names in the row that starts with this title, which is "keys" or "hint".
 pub fn listed(frame: Frame, title: Str) -> List<Text> {
   text = frame.text()

@@ -2,7 +2,7 @@
 import system { FakeDisk }
 import ./player
 import ./puzzle { Puzzle }
-import ./samples { board, small_puzzle }
+import ./samples { board, small_puzzle, written }
 
 with Fs, Disk, FileInfo, FileControl = FakeDisk.new()
 
@@ -173,4 +173,88 @@ test "a save that fails says so, and the game goes on" {
   Fs.free_bytes = 0
   expect screen_after("\x13").contains("Not saved")
     and screen_after("\x13\t\x7f").contains("Solved")
+}
+
+test "a locked letter or space is underlined, on yellow, and nothing else is either" {
+  var state = playing(uneven_puzzle())
+  frame = frame_after(edit state, [])
+  expected = "ab cde|fg h/i jK|lmn op/q rs|Tu_v"
+  expect player.marked_rows(frame, 1, style => style.underline) == expected
+  expect player.marked_rows(frame, 1, style => style.background is :yellow) == expected
+}
+
+test "a lock can be read on its yellow, and the legend shows one" {
+  var state = playing()
+  rows = frame_after(edit state, []).runs()
+  locked = rows.flat_map(row => row.filter(run => run.style.underline))
+  expect locked.map(run => run.text) == ["f", "x"] and locked[0].style == locked[1].style
+  expect locked[0].style.color is :black
+}
+
+test "letters that have to go are red, and those that have to be typed are green" {
+  var state = playing(uneven_puzzle())
+  frame = frame_after(edit state, ["\x1b[3~z"])
+  red = player.marked_rows(frame, 1, style => style.color is :red)
+  green = player.marked_rows(frame, 0, style => style.color is :green)
+  expect red == "ab cdeZ|g h/i jkZ|mn op/q rsZ|tu v"
+  expect green == "ab cdeFg hXY/i jkLmn opXY/q rstu vXY"
+}
+
+type Action = press(Key) | undo | restart | hint | visit_menu
+type Actions = List<Action> where it.size <= 12
+
+test "the screen agrees with a stack of earlier boards" (actions: Actions) {
+  dealt = uneven_puzzle()
+  var state = playing(dealt), session = ui.Session.new((80, 24))
+  var boards = List.filled(1, dealt.start), hints = 0
+  for action in actions {
+    current = copy boards[boards.size - 1]
+    is_solved = current.text() == dealt.goal
+    match action {
+      :press(key) => {
+        session.send_keys(player.keycap_for(key).sent[0])
+        if not is_solved { boards.push(current.after(key)) }
+      }
+      :undo => {
+        session.send_keys("\x1a")
+        boards.truncate(max(boards.size - 1, 1))
+      }
+      :restart => {
+        session.send_keys("\x12")
+        boards.truncate(1)
+      }
+      :hint => {
+        session.send_keys("?")
+        if not is_solved { hints = min(hints + 1, 3) }
+      }
+      :visit_menu => for keys in [escape, "x", down, "\x12", escape] { session.send_keys(keys) }
+    }
+
+    frame = render(edit session, edit state)
+    expect player.seen_board(frame) == written(boards[boards.size - 1])
+    expect frame.text().contains("{(boards.size - 1).with_noun("key", "keys")}, par 3")
+    expect player.listed(frame, "hint").join(" ") == ["End", "x", "y"][..hints].join(" ")
+  }
+}
+
+test "a key after the solution changes nothing on the screen" {
+  expect screen_after("\t\x7f" + each("x", "\x7f", "\x1b[A", "?")) == screen_after("\t\x7f")
+}
+
+test "beating par scores over 100, and Ctrl-S then saves her solution" {
+  short = small_puzzle()
+  var state = playing(Puzzle.new(short.start, short.goal, [Key.move(:right)] + short.solution))
+  expect type_into(edit state, ["\t\x7f\x13"]).contains("★★★  Solved 1 under par: 150 points")
+  expect puzzle_file.decode(Fs.files["carets-1.json"]) == short
+}
+
+test "the last level repeats" {
+  var state = App {
+    ..App.new(1),
+    round: Round { game: Game.new(small_puzzle()), level: :knot },
+    is_in_menu: false,
+  }
+
+  screen = type_into(edit state, ["\t\x7f\r"])
+  expect screen.contains("7  Knot") and screen.contains("5 carets   0 keys")
 }
