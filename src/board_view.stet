@@ -59,24 +59,75 @@ fn scroll_offset(current: Board, row: Size, width: Int) -> Size {
   max(2 * column - width * 2 / 3, 0)
 }
 
+// A diff knows nothing of locks, so it may call a locked letter the extra one. Then each lock is
+// matched with a letter of the goal, and the stretches between them are compared.
 fn find_mistakes(line: [Letter], goal: [Glyph]) -> Mistakes {
   var mistakes = Mistakes {}
-  for change in diff.items(line.map(letter => letter.glyph), goal) {
-    match change {
-      :same(_, _) => {}
-      :removed(column) => mistakes.extra.add(unlocked_twin(line, column))
-      :added(column) => mistakes.missing.add(column)
-    }
+  mistakes.compare(line, goal, 0, 0)
+  if not mistakes.extra.any(column => line[column].is_locked) { return mistakes }
+
+  mistakes = Mistakes {}
+  var from = 0, goal_from = 0
+  for (column, goal_column) in match_locks(line, goal) {
+    mistakes.compare(line[..column], goal[..goal_column], from, goal_from)
+    (from, goal_from) = (column + 1, goal_column + 1)
   }
 
+  mistakes.compare(line, goal, from, goal_from)
   mistakes
 }
 
+// Adds the differences between the line and the goal, from these columns on.
+fn Mistakes.compare(edit self, line: [Letter], goal: [Glyph], from: Size, goal_from: Size) {
+  var removed = List<Size>()
+  for change in diff.items(line[from..].map(letter => letter.glyph), goal[goal_from..]) {
+    match change {
+      :same(_, _) => {}
+      :removed(offset) => removed.push(from + offset)
+      :added(offset) => @missing.add(goal_from + offset)
+    }
+  }
+
+  for column in removed {
+    if not line[column].is_locked { @extra.add(column) }
+  }
+
+  for column in removed {
+    if line[column].is_locked { @extra.add(@unlocked_twin(line, column)) }
+  }
+}
+
 // Either half of a doubled letter could be called the extra one, so this picks one that can go.
-fn unlocked_twin(line: [Letter], column: Size) -> Size {
+fn Mistakes.unlocked_twin(self, line: [Letter], column: Size) -> Size {
   twin = Letter { glyph: line[column].glyph, is_locked: false }
-  [column, column - 1, column + 1].first_where(at => line.get(at) == twin).map(at => Size(at))
+  [column - 1, column + 1]
+      .first_where(at => line.get(at) == twin and not @extra.has(Size(at)))
+      .map(at => Size(at))
     else column
+}
+
+// Pairs each lock's column with the nearest of the goal's that leaves room for the locks after it.
+fn match_locks(line: [Letter], goal: [Glyph]) -> List<(Size, Size)> {
+  var pairs = List<(Size, Size)>(), end = goal.size
+  for column, letter in reverse line {
+    if not letter.is_locked { continue }
+    end = goal[..end].find_last_where(glyph => glyph == letter.glyph)
+      else panic("locks are never deleted, so a goal that can be reached has them all")
+    pairs.push((column, end))
+  }
+
+  pairs.reverse()
+  var first = 0
+  for edit pair in pairs {
+    (column, latest) = copy pair
+    for at in first..latest {
+      if goal[at] == goal[latest] and (at - column).abs() < (pair.1 - column).abs() { pair.1 = at }
+    }
+
+    first = pair.1 + 1
+  }
+
+  pairs
 }
 
 fn line_runs(current: Board, row: Size, mistakes: Mistakes) -> List<Run> {

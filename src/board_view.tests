@@ -12,3 +12,46 @@ test "extra letters are marked in the line, and missing ones in the goal" {
 test "the unlocked half of a doubled letter is the one that's marked" {
   expect mistakes_in("cAat", "cat") == ([2], []) and mistakes_in("caAt", "cat") == ([1], [])
 }
+
+test "a letter that's swapped with a locked one is the one that's marked" {
+  expect mistakes_in("eKrl frown", "elk frown") == ([2, 3], [1])
+  expect mistakes_in("koalSa bEGr", "koalas beg") == ([5, 10], [4])
+  expect mistakes_in("andas CsAmper", "pandas scamper") == ([7], [0, 7])
+}
+
+// With only two glyphs, there are many ways to line a line up with its goal.
+table Piece | in_line: Str | in_goal: Str {
+  kept_a    | "a"          | "a"
+  kept_b    | "b"          | "b"
+  locked_a  | "A"          | "a"
+  locked_b  | "B"          | "b"
+  extra_a   | "a"          | ""
+  extra_b   | "b"          | ""
+  missing_a | ""           | "a"
+  missing_b | ""           | "b"
+}
+
+fn expect_marks_can_be_followed(pieces: [Piece]) {
+  (line, goal) =
+    (pieces.map(piece => piece.in_line).join(""), pieces.map(piece => piece.in_goal).join(""))
+  (extra, missing) = mistakes_in(line, goal)
+  expect extra.all(column => line[column] is 'a'..='z')
+  expect unmarked(line.lower_ascii(), extra) == unmarked(goal, missing)
+}
+
+fn unmarked(text: [u8], marked: [Size]) -> List<u8> {
+  List
+    .filled_by(text.size, column => column)
+    .filter(column => not marked.has(column))
+    .map(column => text[column])
+}
+
+test "following the marks reaches the goal, and deletes no lock" (pieces: List<Piece>) {
+  expect_marks_can_be_followed(pieces)
+}
+
+test "that holds for every short line" {
+  for number in 0..8.pow(5) {
+    expect_marks_can_be_followed(List.filled_by(5, place => Piece.all[number / 8.pow(place) % 8]))
+  }
+}
