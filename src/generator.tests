@@ -1,5 +1,7 @@
 import ./game { Game }
+import ./player
 import ./samples { board }
+import ./words
 
 fn generated(seed: Int, level: Level) -> Puzzle {
   var rng = random.new(seed)
@@ -19,6 +21,32 @@ test "every level's puzzles are solved by their last hidden key, and use the lev
     }
 
     expect attempt.is_solved() and levels.needed_twists(level).all(twist => seen.has(twist))
+  }
+}
+
+test "a puzzle has real words, its level's keys and locks, and no shortcut" {
+  level = each(Level.all)
+  dealt = generated(each(20, 21, 22), level)
+  known = words.Kind.all.flat_map(kind => kind.words.words().list())
+  for line in dealt.goal {
+    expect line.map(glyph => u8(glyph)).utf8_lossy().split(' ').all(word => known.has(word))
+  }
+
+  keys = dealt.solution
+  expect keys.count(key => key is :change(_)) == level.edits
+  expect keys.all(key => key is not :move(_) or levels.moves(level).any(move => key == :move(move)))
+  has_locks = dealt.start.lines.any(line => line.any(letter => letter.is_locked))
+  expect has_locks == (level is :locks | :tangle | :knot)
+
+  // Unlike the generator's own search, this tries every key on the keyboard.
+  any_keys = player.keycaps().map(keycap => keycap.key)
+  for from in 0..keys.size {
+    before = dealt.start.after_all(keys[..from])
+    for to in from + 1..=keys.size {
+      expect before.after_all(keys[to..]).text() != dealt.goal
+      expect to == from + 1
+        or any_keys.all(key => before.after(key).after_all(keys[to..]).text() != dealt.goal)
+    }
   }
 }
 

@@ -56,3 +56,16 @@ test "a file that's missing or isn't a puzzle is reported before the screen open
   Env.arguments = [name]
   expect main() == 1 and Stdout.out.is_empty() and Log.lines.any(line => line.contains(message))
 }
+
+test "a seed deals the same puzzle each time, and another seed doesn't" {
+  run_as_written()
+  for seed in ["7", "7", "8"] {
+    Env.arguments = ["--seed", seed]
+    Stdin.after(1s, "\r\x13")
+    Stdin.after(2s, "\x03")
+    _ = main()
+  }
+
+  expect Fs.files["carets-1.json"] == Fs.files["carets-2.json"]
+  expect Fs.files["carets-1.json"] != Fs.files["carets-3.json"]
+}

@@ -90,10 +90,12 @@ test "other keys, pastes and clicks do nothing" {
   expect screen_after(sent) == screen_after("")
 }
 
-test "a player who follows the hints on the screen solves every level" {
+test "every level fits the screen, and a player who follows its hints solves it" {
   var state = App.new(each(1, 2))
   _ = frame_after(edit state, [down.repeat(each(0..Level.all.size)), "\r"])
-  names = player.listed(frame_after(edit state, ["?".repeat(30)]), "hint")
+  frame = frame_after(edit state, ["?".repeat(30)])
+  expect state.round.map(round => written(round.game.puzzle.start)) == player.seen_board(frame)
+  names = player.listed(frame, "hint")
   sent = names.map(name => player.keycap_named(name).sent[0]).join("")
   expect type_into(edit state, [sent]).contains("Solved at par: 0 points")
 }
@@ -257,4 +259,13 @@ test "the last level repeats" {
 
   screen = type_into(edit state, ["\t\x7f\r"])
   expect screen.contains("7  Knot") and screen.contains("5 carets   0 keys")
+}
+
+test "Ctrl-N deals another puzzle, with no keys or hints" {
+  var state = playing()
+  frame = frame_after(edit state, ["x?\x0e"])
+  first = player.seen_board(frame)
+  expect not first.contains("Foxes") and frame.text().contains("0 keys")
+  expect player.listed(frame, "hint").is_empty()
+  expect player.seen_board(frame_after(edit state, ["\x0e"])) != first
 }
