@@ -19,6 +19,10 @@ test "a letter that's swapped with a locked one is the one that's marked" {
   expect mistakes_in("andas CsAmper", "pandas scamper") == ([7], [0, 7])
 }
 
+test "a lock is matched with the nearest such letter in the goal" {
+  expect mistakes_in("kit eKrl kit", "kit elk kit") == ([6, 7], [5])
+}
+
 // With only two glyphs, there are many ways to line a line up with its goal.
 table Piece | in_line: Str | in_goal: Str {
   kept_a    | "a"          | "a"

@@ -50,6 +50,18 @@ test "a puzzle has real words, its level's keys and locks, and no shortcut" {
   }
 }
 
+test "a level has the twist that its lesson teaches" {
+  taught: List<(Level, Twist)> = [
+    (:line_ends, :line_end),
+    (:word_jumps, :spread),
+    (:locks, :lock),
+    (:merging, :merge),
+  ]
+  for (level, twist) in taught {
+    expect levels.needed_twists(level).has(twist) and levels.needed_twists(:knot).has(twist)
+  }
+}
+
 test "a seed always gives the same puzzle, and the next seed another" {
   expect generated(7, :locks) == generated(7, :locks)
     and generated(7, :locks) != generated(8, :locks)

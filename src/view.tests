@@ -119,11 +119,15 @@ test "Ctrl-Z undoes a key, and Ctrl-R undoes them all" {
 
 test "a line that outgrows the screen keeps its caret in view" {
   expect screen_after("x".repeat(100)).contains("x x┃s l e")
+
+  // Its goal slides with it, so that their columns still line up.
+  expect not screen_after("x".repeat(100)).contains("goal   s l e")
 }
 
 test "the screen explains a key that treated the carets differently" {
   expect screen_after("\x1b[A").contains("Carets met, and merged.")
   expect not screen_after("\x1b[A\x1a").contains("merged")
+  expect not screen_after("\x1b[A\x12").contains("merged")
 }
 
 test "the keys that were pressed are counted and listed, the latest last" {
@@ -268,4 +272,31 @@ test "Ctrl-N deals another puzzle, with no keys or hints" {
   expect not first.contains("Foxes") and frame.text().contains("0 keys")
   expect player.listed(frame, "hint").is_empty()
   expect player.seen_board(frame_after(edit state, ["\x0e"])) != first
+}
+
+test "only the lines that match are ticked" {
+  screen = screen_after(down + "\t\x7f\x1b[H")
+  expect screen.count("✓") == 1 and screen.contains("✓  ┃r e d · f o x e s")
+}
+
+test "the heading counts the carets that are left, and turns yellow over par" {
+  expect screen_after("").contains("2 carets") and screen_after("\x1b[A").contains("1 caret ")
+  (keys, color) = each(("xx", tui.Color.usual), ("xxx", tui.Color.yellow))
+  var state = playing()
+  heading = frame_after(edit state, [keys]).runs()[0]
+  expect heading.first_where(run => run.text.contains("par 2"))?.style.color == color
+}
+
+test "the legend names the keys" {
+  screen = screen_after("")
+  expect screen.contains("← → step   Home End line ends   Shift-Tab Tab words   ↑ ↓ lines")
+  expect screen.contains("a-z Space type   Backspace Delete erase")
+}
+
+test "in a short window, Page Down scrolls to the other lines" {
+  var state = playing(uneven_puzzle()), session = ui.Session.new((80, 12))
+  session.send_keys("\x1b[F")
+  expect not render(edit session, edit state).text().contains("r s t")
+  session.send_keys("\x1b[6~\x1b[6~")
+  expect render(edit session, edit state).text().contains("r s t u · v┃")
 }
