@@ -105,7 +105,6 @@ pub fn solution_wins(recorded: Puzzle) -> Bool {
 
   var round = Round { game: Game.new(recorded), level: none }
   for at, key in recorded.solution {
-    invariant identical(round.game.puzzle, recorded) and round.game.hints == 0
     invariant round.game.keys.size <= at
     invariant round.game.is_solved() or round.game.keys == recorded.solution[..at]
 

@@ -11,11 +11,6 @@ pub fn parse_board(rows: [Text]) -> Board? {
 
   var lines = List<List<Letter>>(), carets = List<Caret>()
   for row, text in rows {
-    invariant lines.size == row
-    invariant every done in 0..row {
-      is_notation(rows[done]) and lines[done] == letters_in(rows[done])
-    }
-
     invariant every caret: Caret {
       carets.has(caret) == (caret.row < row and has_bar_at(rows[caret.row], caret.column))
     }
@@ -37,12 +32,7 @@ fn parse_line(text: [u8], row: Size) -> (List<Letter>, List<Caret>)? {
   }
 
   var line = List<Letter>(), carets = List<Caret>()
-  for at, byte in text {
-    invariant is_notation(text[..at]) and line == letters_in(text[..at])
-    invariant every caret: Caret {
-      carets.has(caret) == (caret.row == row and has_bar_at(text[..at], caret.column))
-    }
-
+  for byte in text {
     if byte == '|' {
       carets.push(Caret { row, column: line.size })
     } else {

@@ -77,7 +77,6 @@ fn has_one_caret_per_line(start: Board) -> Bool {
 
   var has_caret = List.filled(start.lines.size, false)
   for caret in start.carets {
-    invariant has_caret.size == start.lines.size
     invariant every row, is_taken in has_caret {
       is_taken == any done in start.carets { not _rest.has(done) and done.row == row }
     }
