@@ -19,6 +19,8 @@ pub fn encode(shared: Puzzle) -> Text {
 }
 
 pub fn decode(contents: [u8]) -> Puzzle {
+  claim if succeeds { stands_for(json.decode_saved<Saved>(contents), result) }
+
   from_saved(json.decode_saved<Saved>(contents) catch e { fail Invalid { reason: "{e}" } })
 }
 
