@@ -35,17 +35,29 @@ Red letters have to go, and the green ones in a goal have to be typed. Locked le
 *Par* is the length of the puzzle's recorded solution, and can sometimes be beaten. A solution scores 100 × (par − hints) ÷ keys, rounded down. 60 points earn two stars, and 100 earn three.
 
 ## What's proved
-- Every key moves or edits at every caret, as the table says. Carets that land on one spot become one, they never split, and the order in which they're handled makes no difference.
+These proofs start once a key has been read from the keyboard, and stop before anything is drawn. They cover calls that return, and say nothing of running out of memory.
+
+- Every move or edit acts at every caret, as the table's right column says. Carets that land on one spot become one, they never split, and the order in which they're handled makes no difference.
 - No key deletes a locked letter.
-- No puzzle exists without a recorded solution that reaches its goal. That holds because the solution is checked whenever a puzzle is built or opened.
-- Undo after a key restores the exact text, locks, carets and count of keys.
-- A game has a score just when its text matches the goal. On one puzzle, fewer keys and hints never score less. With no hints, it takes par or better to score 100.
-- Saving only uses the call that makes a new file, and never one that replaces a file.
+- Until a puzzle is solved, each key is played and counted once. After that, keys change nothing.
+- Undo after a key restores the exact text, locks, carets and count of keys, even with a hint in between. Restart goes back to the start. Closing the menu leaves the game as it was.
+- A hint adds the next key of the recorded solution, if there is one and the puzzle isn't solved, and changes nothing else. No key, undo or restart takes a hint back.
+- A game has a score just when its text matches the goal, and the score follows the formula above. On one puzzle, fewer keys and hints never score less, and more points never earn fewer stars. With no hints, it takes par or better to score 100.
+- Pressing a puzzle's recorded keys from its start, with no hints, wins with at least 100 points.
+- A save writes the puzzle as it began, with her solution just if it beats par. Those bytes are always accepted, and open as the same lines, locks, carets, goal and solution. The game plays what it read from the file.
+- A file that's accepted has exactly one `|` in each line and only lower-case letters and spaces in its goal, and no letter, lock, caret or key in it is dropped.
+- The program's only calls on files are the one that reads a file and the one that makes a new file. That second call, from Stet's library, is trusted not to replace one.
+
+## What's checked as it runs
+Whenever a puzzle is built or opened, it's checked that each line starts with one caret, that there's something to correct, and that the recorded solution reaches the goal. It's proved that no puzzle gets past that check, and that it refuses no sound puzzle.
 
 ## What's only tested
-- That the generator finds a puzzle, with real words and its level's twists.
-- That a saved puzzle reads back the same, and survives a power cut whole or not at all.
-- Which key on the keyboard does what, the menu, hints, stars and all that's drawn.
+- Which key on the keyboard does what, and its name in hints. Each binding is sent to the screen as a terminal's bytes, and the board is read back.
+- All that's drawn, including carets, locks and the red and green marks. Following the marks reaches the goal, though they may not be the fewest changes.
+- The rest of the menu, going on to the next level, and the points that each star takes.
+- That the generator finds a puzzle, with real words, its level's twists and no shortcut.
+- That Ctrl-S saves and names the right file, and that a save survives a power cut whole or not at all.
+- That each key keeps its code in a file, so that files from earlier versions still open.
 
 ## The code
-src/board.stet has the rules for one key, src/game.stet has undo and scoring, and src/generator.stet and src/spelling.stet build puzzles. src/view.stet is the screen. NOTES.md has the smaller rules.
+src/board.stet has the rules for one key, src/game.stet has undo and scoring, and src/generator.stet and src/spelling.stet build puzzles. src/notation.stet and src/puzzle_file.stet write and read them. src/view.stet is the screen. NOTES.md has the smaller rules.
