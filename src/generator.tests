@@ -1,4 +1,5 @@
 import ./game { Game }
+import ./notation
 import ./player
 import ./samples { board }
 import ./words
@@ -79,4 +80,22 @@ test "a solution with a wasted key or a long way round has a shortcut" {
   // Right and Delete would do.
   expect is_wasteful([:right, :right])
   expect not is_wasteful([:word_right]) and not is_wasteful([:end, :left])
+}
+
+// The keys are in a file's notation.
+fn recorded(lines: Str, codes: Str) -> Puzzle {
+  keys = codes.bytes.map(code => notation.parse_key(code) else panic("that isn't a key"))
+  Puzzle.new(board(lines), board(lines).after_all(keys).text(), keys)
+}
+
+test "it's a shortcut if the goal is reached before the keys run out" {
+  // Without the c, End, Shift-Tab and e are enough.
+  lines = "sweet beave|rs xercise/|mighty ferrets scape/soggy rams xplore|"
+  expect has_shortcut(recorded(lines, "]c(e]-"))
+}
+
+test "a shortcut may type a letter that the solution doesn't" {
+  // An s can replace Right, l and Shift-Tab.
+  lines = "Lively |kojI/giants| bLushjg/h|oti llamAs swinG/|bigg moths dIne"
+  expect has_shortcut(recorded(lines, ")-)^>l()-<-"))
 }
