@@ -38,16 +38,44 @@ test "a puzzle has real words, its level's keys and locks, and no shortcut" {
   expect keys.all(key => key is not :move(_) or levels.moves(level).any(move => key == :move(move)))
   has_locks = dealt.start.lines.any(line => line.any(letter => letter.is_locked))
   expect has_locks == (level is :locks | :tangle | :knot)
+  expect not can_skip_ahead(dealt)
+}
 
-  // Unlike the generator's own search, this tries every key on the keyboard.
-  any_keys = player.keycaps().map(keycap => keycap.key)
+fn wins(dealt: Puzzle, keys: [Key]) -> Bool {
+  var attempt = Game.new(dealt)
+  for key in keys { attempt.press(key) }
+  attempt.is_solved()
+}
+
+// Whether a player wins if she leaves out a stretch of the solution, or presses any one key
+// instead.
+fn can_skip_ahead(dealt: Puzzle) -> Bool {
+  keys = dealt.solution
+  keycaps = player.keycaps()
   for from in 0..keys.size {
-    before = dealt.start.after_all(keys[..from])
     for to in from + 1..=keys.size {
-      expect before.after_all(keys[to..]).text() != dealt.goal
-      expect to == from + 1
-        or any_keys.all(key => before.after(key).after_all(keys[to..]).text() != dealt.goal)
+      if wins(dealt, keys[..from] + keys[to..]) { return true }
+      if to - from > 1
+          and keycaps.any(keycap => wins(dealt, keys[..from] + [keycap.key] + keys[to..])) {
+        return true
+      }
     }
+  }
+
+  false
+}
+
+test "no puzzle that's dealt lets a player skip ahead" {
+  for seed in 0..200 { expect not can_skip_ahead(generated(seed, :word_jumps)) }
+}
+
+test "a shortcut is found just when a player can skip ahead" {
+  start = board("ab cD|/ef ghi|")
+  codes = "<(]^-Xx"
+  for number in 0..codes.size.pow(5) {
+    keys = keys_for(List.filled_by(5, place => codes[number / codes.size.pow(place) % codes.size]))
+    made = Puzzle.new(start, start.after_all(keys).text(), keys) catch :already_solved { continue }
+    expect has_shortcut(made) == can_skip_ahead(made)
   }
 }
 
@@ -82,9 +110,13 @@ test "a solution with a wasted key or a long way round has a shortcut" {
   expect not is_wasteful([:word_right]) and not is_wasteful([:end, :left])
 }
 
-// The keys are in a file's notation.
+// The codes are those that a file uses.
+fn keys_for(codes: [u8]) -> List<Key> {
+  codes.map(code => notation.parse_key(code) else panic("that isn't a key"))
+}
+
 fn recorded(lines: Str, codes: Str) -> Puzzle {
-  keys = codes.bytes.map(code => notation.parse_key(code) else panic("that isn't a key"))
+  keys = keys_for(codes)
   Puzzle.new(board(lines), board(lines).after_all(keys).text(), keys)
 }
 
