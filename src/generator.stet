@@ -89,15 +89,15 @@ fn has_shortcut(candidate: Puzzle) -> Bool {
   keys = candidate.solution
   replacements = Move.all.map(move => Key.move(move))
     + [Key.change(:backspace), Key.change(:delete)]
-    + keys.filter(key => key is :change(:insert(_)))
+    + "abcdefghijklmnopqrstuvwxyz ".bytes.map(byte => Key.change(:insert(Glyph(byte))))
 
   var before = copy candidate.start
   for from, skipped in keys {
     for to in from + 1..=keys.size {
-      if before.after_all(keys[to..]).text() == candidate.goal { return true }
+      if reaches(before, keys[to..], candidate.goal) { return true }
       if to - from == 1 { continue }
       for key in replacements {
-        if before.after(key).after_all(keys[to..]).text() == candidate.goal { return true }
+        if reaches(before.after(key), keys[to..], candidate.goal) { return true }
       }
     }
 
@@ -105,4 +105,15 @@ fn has_shortcut(candidate: Puzzle) -> Bool {
   }
 
   false
+}
+
+// A game ends as soon as its text matches, so there may be keys left over.
+fn reaches(start: Board, keys: [Key], goal: [List<Glyph>]) -> Bool {
+  var current = copy start
+  for key in keys {
+    if current.text() == goal { return true }
+    current = current.after(key)
+  }
+
+  current.text() == goal
 }
