@@ -42,11 +42,14 @@ pub fn keycap_for(key: Key) -> Keycap {
   keycaps().first_where(keycap => keycap.key == key) else panic("{key} isn't on the keyboard")
 }
 
-// The names in the row that starts with this title, which is "keys" or "hint".
+// The words after this title, which is "keys" or "hint", and in any indented rows below it.
 pub fn listed(frame: Frame, title: Str) -> List<Text> {
   text = frame.text()
-  row = text.lines().first_where(line => line.words().first() == title) else return []
-  row.words().map(word => copy word)[1..]
+  rows = text.lines()
+  first = rows.find_where(row => row.words().first() == title) else return []
+  var end = first + 1
+  while rows.get(end)?.starts_with(" ".repeat(margin)) == true { end += 1 }
+  rows[first..end].flat_map(row => row.words().map(word => copy word))[1..]
 }
 
 // The lines in their notation, going by README.md: a locked letter is underlined, on yellow.

@@ -300,3 +300,22 @@ test "in a short window, Page Down scrolls to the other lines" {
   session.send_keys("\x1b[6~\x1b[6~")
   expect render(edit session, edit state).text().contains("r s t u · v┃")
 }
+
+// Its solution is the keys with these names, which have to change the text.
+fn puzzle_solved_by(lines: Str, names: Str) -> Puzzle {
+  keys = names.words().map(name => player.keycap_named(name).key)
+  Puzzle.new(board(lines), board(lines).after_all(keys).text(), keys)
+}
+
+test "a long solution's first hint is still shown once she has them all" {
+  lines = "Grand pigsd| CRawLl/Frosoty iZaRds iin|ger/jhuG|E kkloi eApa/gLOomyn |ponies whispeR"
+  names = "Shift-Tab Tab ↑ Bksp End ↓ ↑ Bksp ↑ ↓ Shift-Tab l Shift-Tab Shift-Tab ↓ Del"
+  var state = playing(puzzle_solved_by(lines, names))
+  expect player.listed(frame_after(edit state, ["?".repeat(16)]), "hint").join(" ") == names
+}
+
+test "a key's name isn't cut down to another's" {
+  var state = playing()
+  frame = frame_after(edit state, ["\x1b[Z" + "x".repeat(33)])
+  expect not player.listed(frame, "keys").has("Tab")
+}
