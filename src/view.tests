@@ -319,3 +319,40 @@ test "a key's name isn't cut down to another's" {
   frame = frame_after(edit state, ["\x1b[Z" + "x".repeat(33)])
   expect not player.listed(frame, "keys").has("Tab")
 }
+
+// With one more key, that's as long as a built puzzle's solution can be.
+type Keys = List<Key> where it.size <= 19
+
+// A solution that can't win early, since only its last key changes the text.
+fn moves_and_a_letter(keys: [Key]) -> List<Text> {
+  keys.filter(key => key is :move(_)).map(key => player.keycap_for(key).name) + ["x"]
+}
+
+fn expect_whole_solution_is_shown(names: [Text]) {
+  var state = playing(puzzle_solved_by("|a/|b/|c/|d/|e", names.join(" ")))
+  frame = frame_after(edit state, ["?".repeat(names.size)])
+  expect player.listed(frame, "hint") == names and player.seen_board(frame) == "|a/|b/|c/|d/|e"
+}
+
+test "any built puzzle's lines and hints fit in 80 by 24" (keys: Keys) {
+  expect_whole_solution_is_shown(moves_and_a_letter(keys))
+  expect_whole_solution_is_shown(moves_and_a_letter(List.filled(keys.size, Key.move(:word_left))))
+}
+
+test "in any window, a list has its latest keys in full, and says if there were more" (
+  keys: Keys,
+  extra_columns: u8,
+  extra_rows: u8,
+) {
+  names = moves_and_a_letter(keys)
+  var state = playing(puzzle_solved_by("|a/|b", names.join(" ")))
+  var session = ui.Session.new((20 + Int(extra_columns) % 80, 16 + Int(extra_rows) % 16))
+  session.send_keys("?".repeat(names.size))
+  for name in names { session.send_keys(player.keycap_named(name).sent[0]) }
+  frame = render(edit session, edit state)
+  for title in ["hint", "keys"] {
+    shown = player.listed(frame, title)
+    expect shown == names
+      or (1 < shown.size <= names.size and shown == ["…"] + names.last_items(shown.size - 1))
+  }
+}
