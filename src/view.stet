@@ -1,6 +1,7 @@
 // What the screen shows, and what each key does.
 import extra/term_ui as ui
 import extra/tui { Run, Style }
+import unicode/wrapping
 import ./app { App, Round }
 import ./board { Key }
 import ./board_view
@@ -12,6 +13,9 @@ import ./score
 
 const title_style = Style { color: :cyan, bold: true }
 const muted = Style { dim: true }
+
+// The width of the title at the left of a list of keys.
+const list_margin = 7
 
 pub fn show(edit state: App) {
   ui.column(height: :fill, padding: (2, 0), () => {
@@ -58,15 +62,19 @@ fn show_round(edit round: Round) {
   })
 
   show_heading(round)
-  ui.column(height: :fill, padding: (0, 1), () => {
-    board_view.show(round.game.board, round.game.puzzle.goal)
+  ui.with_size((columns, rows) => {
+    ui.column(height: :fill, padding: (0, 1), () => {
+      board_view.show(round.game.board, round.game.puzzle.goal)
+    })
+
+    // Hints can't be put away, so they leave most of the room to the lines.
+    if round.game.hints > 0 {
+      show_keys("hint", round.game.hinted_keys(), columns, max_rows: max(rows / 5, 1))
+    }
+
+    show_keys("keys", round.game.keys, columns, max_rows: 1)
   })
 
-  if round.game.hints > 0 {
-    ui.component("hints", () => show_keys("hint", round.game.hinted_keys()))
-  }
-
-  show_keys("keys", round.game.keys)
   ui.label(round.notice, style: Style { color: :yellow })
   if round.game.points() is some(points) { show_result(round.game, points) } else { show_legend() }
 
@@ -107,15 +115,24 @@ fn show_heading(round: Round) {
   ui.label(round.level?.lesson else Level.lockstep.lesson, style: muted)
 }
 
-// Shows as many of the latest keys as fit.
-fn show_keys(title: Str, keys: [Key]) {
+// Shows as many of the latest keys as fit. It leaves out whole names, since the end of one may
+// read as another.
+fn show_keys(title: Str, keys: [Key], columns: Size, max_rows: Size) {
+  width = max(columns - list_margin, 0)
+  names = keys.last_items(width * max_rows).map(key => keyboard.symbol(key))
+  shown = wrap(names.reversed(), width).first_items(max_rows).sum(row => row.words().count())
   ui.row(() => {
-    ui.label(title, style: muted, width: :fixed(7))
-    ui.with_size(height: :fixed(1), (columns, _) => {
-      symbols = keys.last_items(columns).map(key => keyboard.symbol(key)).join(" ")
-      ui.label(symbols, first_column: max(symbols.char_count() - columns, 0))
-    })
+    ui.label(
+      if shown < keys.size { "{title} …" } else { title },
+      style: muted,
+      width: :fixed(list_margin),
+    )
+    ui.column(width: :fill, () => for row in wrap(names.last_items(shown), width) { ui.label(row) })
   })
+}
+
+fn wrap(names: [Text], width: Size) -> List<Text> {
+  wrapping.at_spaces(names.join(" "), F64(width), name => F64(name.char_count()))
 }
 
 fn show_result(played: Game, points: Int) {
