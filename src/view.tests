@@ -356,3 +356,20 @@ test "in any window, a list has its latest keys in full, and says if there were 
       or (1 < shown.size <= names.size and shown == ["…"] + names.last_items(shown.size - 1))
   }
 }
+
+// Types these keys in a window of this many columns and rows, and returns the screen.
+fn frame_in(size: (Int, Int), take dealt: Puzzle, keys: Str) -> tui.Frame {
+  var state = playing(dealt), session = ui.Session.new(size)
+  session.send_keys(keys)
+  render(edit session, edit state)
+}
+
+test "End shows the last letter of a goal that's too wide, even if its line isn't" {
+  dealt = puzzle_solved_by("|giants blus/|koi swi", "End h")
+  expect frame_in((34, 24), dealt, "\x1b[F").text().contains("b l u s h")
+}
+
+test "the scrollbar doesn't cover a caret" {
+  dealt = puzzle_solved_by(List.filled(9, "|giants blushh").join("/"), "End Bksp")
+  expect frame_in((37, 20), dealt, "\x1b[F").text().contains("s h h┃")
+}
