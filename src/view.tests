@@ -373,3 +373,19 @@ test "the scrollbar doesn't cover a caret" {
   dealt = puzzle_solved_by(List.filled(9, "|giants blushh").join("/"), "End Bksp")
   expect frame_in((37, 20), dealt, "\x1b[F").text().contains("s h h┃")
 }
+
+test "in any window, a caret is shown with the letter before it and the goal's after it" {
+  rows = each(20, 40)  // The first needs a scrollbar.
+  for length in [5, 12, 21] {
+    line = "abcdefghijklmnopqrstu"[..length]
+    dealt = puzzle_solved_by(List.filled(9, "|{line}").join("/"), "End z")
+    for columns in 20..60 {
+      for column in [1, length / 2, length - 1, length] {
+        screen = frame_in((columns, rows), dealt, "\x1b[C".repeat(column)).text()
+        next = "{line}z"[column..column + 1]
+        expect screen.contains("{line[column - 1..column]}┃")
+        expect screen.lines().any(row => row.starts_with("  goal") and row[6..].contains(next))
+      }
+    }
+  }
+}
