@@ -14,6 +14,7 @@ const goal_style = Style { dim: true }
 
 // The width of the words at the left of each line.
 const margin = 6
+const scrollbar_width = 1
 
 // The columns of a line's letters that have to go, and of its goal's that have to be typed.
 data Mistakes { extra: Set<Size> = Set(), missing: Set<Size> = Set() }
@@ -27,7 +28,7 @@ pub fn show(current: Board, goal: [List<Glyph>]) {
     ui.scroll("board", takes_focus: false, () => ui.column(gap: gap, () => {
       for row, wanted in goal {
         mistakes = find_mistakes(current.lines[row], wanted)
-        first_column = scroll_offset(current, row, columns - margin)
+        first_column = scroll_offset(current, row, wanted, columns - margin - scrollbar_width)
         ui.column(() => {
           mark = if text[row] == wanted { "   ✓" } else { "" }
           show_row(mark, done_style, line_runs(current, row, mistakes), first_column)
@@ -52,11 +53,13 @@ fn show_row(title: Str, title_style: Style, take runs: List<Run>, first_column: 
   })
 }
 
-// A line that's too long for the screen slides left, to keep its first caret in view.
-fn scroll_offset(current: Board, row: Size, width: Int) -> Size {
-  if 2 * current.lines[row].size < width { return 0 }
+// If a line or its goal is too long for the screen, they slide left to keep its first caret in
+// view.
+fn scroll_offset(current: Board, row: Size, goal: [Glyph], width: Int) -> Size {
+  overflow = 2 * max(current.lines[row].size, goal.size) + 1 - width
+  if overflow <= 0 { return 0 }
   column = current.carets.filter(caret => caret.row == row).map(caret => caret.column).min() else 0
-  max(2 * column - width * 2 / 3, 0)
+  (2 * column - width * 2 / 3).clamp(0, overflow)
 }
 
 // A diff knows nothing of locks, so it may call a locked letter the extra one. Then each lock is
