@@ -389,3 +389,12 @@ test "in any window, a caret is shown with the letter before it and the goal's a
     }
   }
 }
+
+test "a new puzzle starts at its first line, though the last one was scrolled" {
+  var state = App.new(1), session = ui.Session.new((80, 14))
+  session.send_keys("\x1b[F\r\x1b[6~\x0e")
+  screen = render(edit session, edit state).text()
+  round = state.round else panic("nothing was dealt")
+  first_word = round.game.puzzle.goal[0].first_items(3).map(glyph => "{Char(glyph)}").join(" ")
+  expect screen.contains("goal   {first_word}")
+}
