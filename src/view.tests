@@ -398,3 +398,16 @@ test "a new puzzle starts at its first line, though the last one was scrolled" {
   first_word = round.game.puzzle.goal[0].first_items(3).map(glyph => "{Char(glyph)}").join(" ")
   expect screen.contains("goal   {first_word}")
 }
+
+test "a new puzzle looks the same whatever came before it" (keys: Keys, pages: u8) {
+  var state = playing(puzzle_solved_by(List.filled(9, "|ab").join("/"), "Del"))
+  var session = ui.Session.new((60, 13))
+  for key in keys { session.send_keys(player.keycap_for(key).sent[0]) }
+  session.send_keys("?" + "\x1b[6~".repeat(pages % 4))
+
+  // She leaves by Ctrl-N, by solving it, or by the menu.
+  for sent in each("\x0e", "\x12 \x1b[3~ \r", "\x1b \r").split(' ') { session.send_keys(sent) }
+  screen = render(edit session, edit state).text()
+  var fresh = ui.Session.new((60, 13))
+  expect screen.contains("0 keys") and screen == render(edit fresh, edit state).text()
+}
