@@ -64,7 +64,9 @@ fn show_round(edit round: Round) {
   show_heading(round)
   ui.with_size((columns, rows) => {
     ui.column(height: :fill, padding: (0, 1), () => {
-      board_view.show(round.game.board, round.game.puzzle.goal)
+      // It's named for the puzzle, so that the next one doesn't start where this was scrolled to.
+      goal = round.game.puzzle.goal
+      ui.component("{goal}", () => board_view.show(round.game.board, goal))
     })
 
     // Hints can't be put away, so they leave most of the room to the lines.
