@@ -59,3 +59,7 @@ test "that holds for every short line" {
     expect_marks_can_be_followed(List.filled_by(5, place => Piece.all[number / 8.pow(place) % 8]))
   }
 }
+
+test "a word that's right isn't marked because of a lock in another" {
+  expect mistakes_in("rustyrY boArS disagree", "rusty boars disagree") == ([4, 5], [])
+}
