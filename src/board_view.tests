@@ -35,12 +35,16 @@ table Piece | in_line: Str | in_goal: Str {
   missing_b | ""           | "b"
 }
 
-fn expect_marks_can_be_followed(pieces: [Piece]) {
+fn expect_shortest_marks(pieces: [Piece]) {
   (line, goal) =
     (pieces.map(piece => piece.in_line).join(""), pieces.map(piece => piece.in_goal).join(""))
   (extra, missing) = mistakes_in(line, goal)
   expect extra.all(column => line[column] is 'a'..='z')
   expect unmarked(line.lower_ascii(), extra) == unmarked(goal, missing)
+
+  // Every way to mend a line is some list of pieces, and the marks are no more work than any.
+  expect extra.size + missing.size
+    <= pieces.count(piece => piece.in_line.is_empty() or piece.in_goal.is_empty())
 }
 
 fn unmarked(text: [u8], marked: [Size]) -> List<u8> {
@@ -50,13 +54,13 @@ fn unmarked(text: [u8], marked: [Size]) -> List<u8> {
     .map(column => text[column])
 }
 
-test "following the marks reaches the goal, and deletes no lock" (pieces: List<Piece>) {
-  expect_marks_can_be_followed(pieces)
+test "the marks are the fewest that reach the goal and delete no lock" (pieces: List<Piece>) {
+  expect_shortest_marks(pieces)
 }
 
 test "that holds for every short line" {
   for number in 0..8.pow(5) {
-    expect_marks_can_be_followed(List.filled_by(5, place => Piece.all[number / 8.pow(place) % 8]))
+    expect_shortest_marks(List.filled_by(5, place => Piece.all[number / 8.pow(place) % 8]))
   }
 }
 
