@@ -53,7 +53,7 @@ Whenever a puzzle is built or opened, it's checked that each line starts with on
 
 ## What's only tested
 - Which key on the keyboard does what, and its name in hints. Each binding is sent to the screen as a terminal's bytes, and the board is read back.
-- All that's drawn, including carets, locks and the red and green marks. Following the marks reaches the goal, though they may not be the fewest changes.
+- All that's drawn, including carets, locks and the red and green marks. The marks are the fewest changes that reach the goal without deleting a lock.
 - The rest of the menu, going on to the next level, and the points that each star takes.
 - That the generator finds a puzzle, with real words, its level's twists and no shortcut.
 - That Ctrl-S saves and names the right file, and that a save survives a power cut whole or not at all.

@@ -1,6 +1,5 @@
 // Draws each line, with its carets, above the line that it should become. Each letter has a gap
 // before it, where a caret can stand, so letters don't shift as carets pass.
-import diff
 import extra/term_ui as ui
 import extra/tui { Run, Style }
 import ./board { Board, Glyph, Letter }
@@ -15,6 +14,10 @@ const goal_style = Style { dim: true }
 // The width of the words at the left of each line.
 const margin = 6
 const scrollbar_width = 1
+
+// Marking compares each letter with each of the goal's, on every key. So a line that's far longer
+// than any screen, which only a file made by hand can have, is drawn without marks.
+const most_pairs_compared = 500 * 500
 
 // The columns of a line's letters that have to go, and of its goal's that have to be typed.
 data Mistakes { extra: Set<Size> = Set(), missing: Set<Size> = Set() }
@@ -62,75 +65,52 @@ fn scroll_offset(current: Board, row: Size, goal: [Glyph], width: Int) -> Size {
   (2 * column - width * 2 / 3).clamp(0, overflow)
 }
 
-// A diff knows nothing of locks, so it may call a locked letter the extra one. Then each lock is
-// matched with a letter of the goal, and the stretches between them are compared.
+// The fewest changes that turn the line into its goal without deleting a lock.
 fn find_mistakes(line: [Letter], goal: [Glyph]) -> Mistakes {
   var mistakes = Mistakes {}
-  mistakes.compare(line, goal, 0, 0)
-  if not mistakes.extra.any(column => line[column].is_locked) { return mistakes }
+  if line.size * goal.size > most_pairs_compared { return mistakes }
 
-  mistakes = Mistakes {}
-  var from = 0, goal_from = 0
-  for (column, goal_column) in match_locks(line, goal) {
-    mistakes.compare(line[..column], goal[..goal_column], from, goal_from)
-    (from, goal_from) = (column + 1, goal_column + 1)
+  worth = worth_keeping(line, goal)
+  var column = 0, at = 0
+  while column < line.size or at < goal.size {
+    if line.get(column) is some(letter)
+        and goal.get(at) == letter.glyph
+        and worth[column][at] == worth[column + 1][at + 1] + worth_of(letter, line) {
+      (column, at) = (column + 1, at + 1)
+    } else if column < line.size and worth[column][at] == worth[column + 1][at] {
+      mistakes.extra.add(column)
+      column += 1
+    } else {
+      mistakes.missing.add(at)
+      at += 1
+    }
   }
 
-  mistakes.compare(line, goal, from, goal_from)
   mistakes
 }
 
-// Adds the differences between the line and the goal, from these columns on.
-fn Mistakes.compare(edit self, line: [Letter], goal: [Glyph], from: Size, goal_from: Size) {
-  var removed = List<Size>()
-  for change in diff.items(line[from..].map(letter => letter.glyph), goal[goal_from..]) {
-    match change {
-      :same(_, _) => {}
-      :removed(offset) => removed.push(from + offset)
-      :added(offset) => @missing.add(goal_from + offset)
-    }
-  }
-
-  for column in removed {
-    if not line[column].is_locked { @extra.add(column) }
-  }
-
-  for column in removed {
-    if line[column].is_locked { @extra.add(@unlocked_twin(line, column)) }
-  }
-}
-
-// Either half of a doubled letter could be called the extra one, so this picks one that can go.
-fn Mistakes.unlocked_twin(self, line: [Letter], column: Size) -> Size {
-  twin = Letter { glyph: line[column].glyph, is_locked: false }
-  [column - 1, column + 1]
-      .first_where(at => line.get(at) == twin and not @extra.has(Size(at)))
-      .map(at => Size(at))
-    else column
-}
-
-// Pairs each lock's column with the nearest of the goal's that leaves room for the locks after it.
-fn match_locks(line: [Letter], goal: [Glyph]) -> List<(Size, Size)> {
-  var pairs = List<(Size, Size)>(), end = goal.size
+// For each column of the line and each of the goal, the most that the letters from there on which
+// they have in common can be worth.
+fn worth_keeping(line: [Letter], goal: [Glyph]) -> List<List<Int>> {
+  var worth = List.filled(line.size + 1, List.filled(goal.size + 1, 0))
   for column, letter in reverse line {
-    if not letter.is_locked { continue }
-    end = goal[..end].find_last_where(glyph => glyph == letter.glyph)
-      else panic("locks are never deleted, so a goal that can be reached has them all")
-    pairs.push((column, end))
-  }
+    for at, glyph in reverse goal {
+      kept = if letter.glyph == glyph {
+        worth[column + 1][at + 1] + worth_of(letter, line)
+      } else {
+        0
+      }
 
-  pairs.reverse()
-  var first = 0
-  for edit pair in pairs {
-    (column, latest) = copy pair
-    for at in first..latest {
-      if goal[at] == goal[latest] and (at - column).abs() < (pair.1 - column).abs() { pair.1 = at }
+      worth[column][at] = max(kept, max(worth[column + 1][at], worth[column][at + 1]))
     }
-
-    first = pair.1 + 1
   }
 
-  pairs
+  worth
+}
+
+// A lock outweighs all the unlocked letters together. The goal has every lock, so they're all kept.
+fn worth_of(letter: Letter, line: [Letter]) -> Int {
+  if letter.is_locked { line.size } else { 1 }
 }
 
 fn line_runs(current: Board, row: Size, mistakes: Mistakes) -> List<Run> {

@@ -67,3 +67,8 @@ test "that holds for every short line" {
 test "a word that's right isn't marked because of a lock in another" {
   expect mistakes_in("rustyrY boArS disagree", "rusty boars disagree") == ([4, 5], [])
 }
+
+test "a line and goal of 500 letters are marked, and far longer ones don't stall the screen" {
+  expect mistakes_in("x" + "A".repeat(499), "a".repeat(500)).0 == [0]
+  expect mistakes_in("aA".repeat(50_000), "a".repeat(50_000)) == ([], [])
+}
