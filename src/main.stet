@@ -43,6 +43,17 @@ fn main() -> u8 {
     any io.read(_, _) returned contents { puzzle_file.decode(contents) == shared }
   }
 
+  // The screen then opens on that puzzle, with no keys or hints.
+  claim before run_on_screen(shown) {
+    every io.read(_, _) returned contents {
+      not shown.is_in_menu
+        and shown.round is some(round)
+        and round.game.puzzle == puzzle_file.decode(contents)
+        and round.game.keys.is_empty()
+        and round.game.hints == 0
+    }
+  }
+
   options = cli.read<Options>("carets") catch e { return cli.report(e) }
   var app = App.new(options.seed else Random.below(Int.max_value()))
   if options.file is some(file) {

@@ -88,6 +88,7 @@ fn show_round(edit round: Round) {
 
 // Returns what to tell the player.
 fn save(played: Game) -> Text {
+  claim puzzle_file.save.calls.size == 1
   claim before puzzle_file.save(shared) { identical(shared, played.puzzle_to_share()) }
 
   name = puzzle_file.save(played.puzzle_to_share()) catch e { return "Not saved: {e}" }
