@@ -91,6 +91,12 @@ test "a level has the twist that its lesson teaches" {
   }
 }
 
+test "Tangle has all that the three levels before it teach" {
+  for level in [Level.word_jumps, Level.locks, Level.merging] {
+    expect levels.needed_twists(level).all(twist => levels.needed_twists(:tangle).has(twist))
+  }
+}
+
 test "a seed always gives the same puzzle, and the next seed another" {
   expect generated(7, :locks) == generated(7, :locks)
     and generated(7, :locks) != generated(8, :locks)

@@ -69,3 +69,14 @@ test "a seed deals the same puzzle each time, and another seed doesn't" {
   expect Fs.files["carets-1.json"] == Fs.files["carets-2.json"]
   expect Fs.files["carets-1.json"] != Fs.files["carets-3.json"]
 }
+
+test "without a seed, runs don't all deal the same puzzle" {
+  run_as_written()
+  for _ in 0..2 {
+    Stdin.after(1s, "\r\x13")
+    Stdin.after(2s, "\x03")
+    _ = main()
+  }
+
+  expect Fs.files["carets-1.json"] != Fs.files["carets-2.json"]
+}

@@ -411,3 +411,31 @@ test "a new puzzle looks the same whatever came before it" (keys: Keys, pages: u
   var fresh = ui.Session.new((60, 13))
   expect screen.contains("0 keys") and screen == render(edit fresh, edit state).text()
 }
+
+test "the menu and the heading give each level its own number, title and lesson" {
+  level = each(Level.all)
+  var state = App.new(1)
+  title = "{Int(level) + 1}  {level.title}"
+  row = type_into(edit state, []).lines().first_where(line => line.contains(title)) else ""
+  expect row.ends_with(level.lesson)
+  heading = type_into(edit state, [down.repeat(Int(level)), "\r"]).lines()
+  expect heading[0].trim().starts_with(title) and heading[1].trim() == level.lesson
+}
+
+test "a friend's puzzle is called that, and not a level" {
+  var state = App.new(1)
+  state.open(small_puzzle())
+  expect type_into(edit state, []).trim().starts_with("A friend's puzzle")
+}
+
+test "each twist is explained, and a merge comes before the others" {
+  (lines, sent, notice) = each(
+    ("A|b/a|b", "\x7f", "A locked letter held."),
+    ("ab|/a|b", "\x1b[C", "A line end stopped some carets, but not all."),
+    ("|ox/|hen", "\t", "The carets jumped different distances."),
+    ("a|b/ab|", "\x1b[A\x1b[C", "Carets met, and merged."),
+  )
+
+  var state = playing(puzzle_solved_by(lines, "x"))
+  expect type_into(edit state, [sent]).contains(notice)
+}
