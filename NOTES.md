@@ -3,6 +3,9 @@
 ## Open questions about the spec
 - **How do carets meet, if each has its own line?** The spec says that line ends stop them, so they can't wrap. Here Up and Down move them between lines, and the top and bottom lines stop them as line ends do.
 - **Does "save puzzles for friends" include writing her own?** Here it means saving the puzzle that she's playing. There's no editor.
+- **Should rude typos be kept out?** The goals come from a harmless list, but about one puzzle in 3,500 starts with a typo that's an offensive word, such as "peacocks" without its first three letters. Nothing filters them. The generator could throw those away, given a list.
+- **How large may a friend's file be?** There's no limit. Opening a file and undoing both replay its keys, so one made by hand with 100,000 letters and as many keys takes 17 seconds to open. A saved puzzle is under a kilobyte, so the game could refuse large files.
+- **Should Ctrl-Z do nothing in the menu?** It undoes during a puzzle, but in the menu it suspends the program, as it does elsewhere in a terminal. `fg` brings the game back as it was.
 
 ## Rules that must always hold
 1. **Every key reaches every caret.** None is skipped, and none acts twice.
@@ -21,9 +24,11 @@
 - Every key that she hasn't undone counts, even one that did nothing. Undo and restart are free.
 - A hint shows one more key of the recorded solution, counted from the start and not from where she is. Undo and restart don't take hints back.
 - Every key works on every level. A level only limits the hidden keys, and says which twists they must have.
-- A built puzzle has a mistake on every line, and no stretch of its solution can be dropped or replaced by one key.
+- A built puzzle has a mistake on every line, and she can't win by dropping a stretch of its solution or replacing it by one key.
 - Enter after a solution goes to the next level, and the last level repeats. After a friend's puzzle it opens the menu.
-- Ctrl-Z only undoes during a puzzle. In the menu it suspends the program, as it does elsewhere in a terminal.
+- Hints wrap onto as many as three rows at 80 by 24, and pressed keys have one. A list that doesn't fit shows its latest keys, after an ellipsis.
+- A line has no red or green marks if its length times its goal's is over 250,000.
+- The heading and the help keep their rows, so a window of about ten rows has no room for the lines.
 - Ctrl-S saves the puzzle as it began, in the first free name of carets-1.json, carets-2.json and so on. If the solution on her screen beats par, it becomes the recorded one, so her friend has to match it.
 - In a file, `|` is a caret, a capital is a locked letter and `_` is a locked space. The solution is in base64, which hides it only from a glance.
 - A file is refused unless each line has one caret, its goal has no carets or locks, there's something to correct and its solution works.

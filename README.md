@@ -17,7 +17,7 @@ Here Tab takes each caret to the end of its own word, and one Backspace mends bo
     tmp/main --seed 7         # deal the same puzzles each time
     tmp/main carets-1.json    # play a puzzle that was saved with Ctrl-S
 
-Install it as `carets`. Every level fits in 80 by 24. In a smaller window, Page Up and Page Down scroll.
+Install it as `carets`. Every level fits in 80 by 24. In a shorter window, Page Up and Page Down scroll, and in a narrower one, a long line slides to follow its leftmost caret.
 
 | Keys | At every caret |
 |-|-|
@@ -35,7 +35,7 @@ Red letters have to go, and the green ones in a goal have to be typed. Locked le
 *Par* is the length of the puzzle's recorded solution, and can sometimes be beaten. A solution scores 100 × (par − hints) ÷ keys, rounded down. 60 points earn two stars, and 100 earn three.
 
 ## What's proved
-These proofs start once a key has been read from the keyboard, and stop before anything is drawn. They cover calls that return, and say nothing of running out of memory.
+These proofs are about the rules behind the screen. That the screen passes each key on to them, and what it draws, is only tested. They cover calls that return, and say nothing of running out of memory.
 
 - Every move or edit acts at every caret, as the table's right column says. Carets that land on one spot become one, they never split, and the order in which they're handled makes no difference.
 - No key deletes a locked letter.
@@ -44,7 +44,7 @@ These proofs start once a key has been read from the keyboard, and stop before a
 - A hint adds the next key of the recorded solution, if there is one and the puzzle isn't solved, and changes nothing else. No key, undo or restart takes a hint back.
 - A game has a score just when its text matches the goal, and the score follows the formula above. On one puzzle, fewer keys and hints never score less, and more points never earn fewer stars. With no hints, it takes par or better to score 100.
 - Pressing a puzzle's recorded keys from its start, with no hints, wins with at least 100 points.
-- A save writes the puzzle as it began, with her solution just if it beats par. Those bytes are always accepted, and open as the same lines, locks, carets, goal and solution. The game plays what it read from the file.
+- A save writes the puzzle as it began, with her solution just if it beats par. Those bytes are always accepted, and open as the same lines, locks, carets, goal and solution. The screen opens on the puzzle that was read from the file, with no keys or hints.
 - A file that's accepted has exactly one `|` in each line and only lower-case letters and spaces in its goal, and no letter, lock, caret or key in it is dropped.
 - The program's only calls on files are the one that reads a file and the one that makes a new file. That second call, from Stet's library, is trusted not to replace one.
 
@@ -53,7 +53,7 @@ Whenever a puzzle is built or opened, it's checked that each line starts with on
 
 ## What's only tested
 - Which key on the keyboard does what, and its name in hints. Each binding is sent to the screen as a terminal's bytes, and the board is read back.
-- All that's drawn, including carets, locks and the red and green marks. The marks are the fewest changes that reach the goal without deleting a lock.
+- All that's drawn, including carets, locks, hints and the red and green marks. The marks are the fewest changes that reach the goal without deleting a lock.
 - The rest of the menu, going on to the next level, and the points that each star takes.
 - That the generator finds a puzzle, with real words, its level's twists and no shortcut.
 - That Ctrl-S saves and names the right file, and that a save survives a power cut whole or not at all.
