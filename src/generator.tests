@@ -137,3 +137,31 @@ test "a shortcut may type a letter that the solution doesn't" {
   lines = "Lively |kojI/giants| bLushjg/h|oti llamAs swinG/|bigg moths dIne"
   expect has_shortcut(recorded(lines, ")-)^>l()-<-"))
 }
+
+// The words that a player sees if she follows the solution.
+fn words_on_the_way(dealt: Puzzle) -> Set<Text> {
+  var attempt = Game.new(dealt), lines = dealt.start.text()
+  for key in dealt.solution {
+    attempt.press(key)
+    lines.append(attempt.board.text())
+  }
+
+  Set.of(lines.flat_map(line => notation.format_text(line).words().map(word => copy word)))
+}
+
+test "a rude word that's left by a typo, or by a key on the way, isn't dealt" {
+  (seed, level, word) = each(
+    (5704, Level.merging, "raccoons"[3..]),
+    (1269, Level.word_jumps, "raccoon"[3..]),
+    (37, Level.merging, "rehearse"[4..]),
+    (1353, Level.lockstep, "piss"),
+    (5776, Level.lockstep, "peacocks"[3..]),
+    (321, Level.knot, "peacocks"[3..]),
+  )
+
+  expect not words_on_the_way(generated(seed, level)).has(word)
+}
+
+test "a seed whose first puzzle is clean keeps it" {
+  expect generated(7, :lockstep).start == board("quick oy|tetrs stretch/ba|hfgul ants roar")
+}
