@@ -1,8 +1,9 @@
 // Builds puzzles by playing hidden keys, and throws away the dull ones.
 import random { Rng }
-import ./board { Board, Caret, Edit, Glyph, Key, Letter, Move }
+import ./board { Board, Caret, Edit, Glyph, Key, Letter, Move, played }
 import ./levels { Level }
 import ./puzzle { Puzzle }
+import ./rude_words
 import ./spelling { Draft }
 import ./twists { Twist }
 
@@ -12,6 +13,13 @@ const most_moves_in_a_row = 3
 const lock_chance = 0.13
 
 pub fn generate(edit rng: Rng, level: Level) -> Puzzle {
+  // A player who follows the solution never sees a listed word.
+  claim every pressed in 0..=result.solution.size {
+    every line in played(result.start, result.solution[..pressed]).text() {
+      not rude_words.are_in(line)
+    }
+  }
+
   loop {
     draft = Draft { start: random_start(edit rng, level), keys: random_keys(edit rng, level) }
     if not is_lively(draft, levels.needed_twists(level)) { continue }
