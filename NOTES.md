@@ -3,7 +3,6 @@
 ## Open questions about the spec
 - **How do carets meet, if each has its own line?** The spec says that line ends stop them, so they can't wrap. Here Up and Down move them between lines, and the top and bottom lines stop them as line ends do.
 - **Does "save puzzles for friends" include writing her own?** Here it means saving the puzzle that she's playing. There's no editor.
-- **Should rude typos be kept out?** The goals come from a harmless list, but about one puzzle in 3,500 starts with a typo that's an offensive word, such as "peacocks" without its first three letters. Nothing filters them. The generator could throw those away, given a list.
 - **How large may a friend's file be?** There's no limit. Opening a file and undoing both replay its keys, so one made by hand with 100,000 letters and as many keys takes 17 seconds to open. A saved puzzle is under a kilobyte, so the game could refuse large files.
 - **Should Ctrl-Z do nothing in the menu?** It undoes during a puzzle, but in the menu it suspends the program, as it does elsewhere in a terminal. `fg` brings the game back as it was.
 
@@ -15,6 +14,7 @@
 5. **Undo puts back exactly what I had:** the text, the locks and every caret, even those that had merged.
 6. **A better solution never scores less.**
 7. **My friend gets the puzzle that I saved,** and saving never replaces another file.
+8. **No puzzle that the game builds shows me a listed word,** if I follow its solution.
 
 ## Other rules
 - Up and Down keep a caret's column, or go to the end of a shorter line. They don't remember an earlier column.
@@ -25,6 +25,7 @@
 - A hint shows one more key of the recorded solution, counted from the start and not from where she is. Undo and restart don't take hints back.
 - Every key works on every level. A level only limits the hidden keys, and says which twists they must have.
 - A built puzzle has a mistake on every line, and she can't win by dropping a stretch of its solution or replacing it by one key.
+- A puzzle with a listed word is thrown away, and the seed deals its next one. Words whose usual sense is harmless, such as "gay" and "hoes", aren't listed.
 - Enter after a solution goes to the next level, and the last level repeats. After a friend's puzzle it opens the menu.
 - Hints wrap onto as many as three rows at 80 by 24, and pressed keys have one. A list that doesn't fit shows its latest keys, after an ellipsis.
 - A line has no red or green marks if its length times its goal's is over 250,000.

@@ -34,6 +34,8 @@ Red letters have to go, and the green ones in a goal have to be typed. Locked le
 
 *Par* is the length of the puzzle's recorded solution, and can sometimes be beaten. A solution scores 100 × (par − hints) ÷ keys, rounded down. 60 points earn two stars, and 100 earn three.
 
+The game keeps a list of common English slurs and obscenities, in src/rude_words.stet, and builds no puzzle that has one as a whole word. It's only a list, so a rude word that isn't on it can still turn up. What you type, and a friend's file, aren't filtered.
+
 ## What's proved
 These proofs are about the rules behind the screen. That the screen passes each key on to them, and what it draws, is only tested. They cover calls that return, and say nothing of running out of memory.
 
@@ -44,6 +46,7 @@ These proofs are about the rules behind the screen. That the screen passes each 
 - A hint adds the next key of the recorded solution, if there is one and the puzzle isn't solved, and changes nothing else. No key, undo or restart takes a hint back.
 - A game has a score just when its text matches the goal, and the score follows the formula above. On one puzzle, fewer keys and hints never score less, and more points never earn fewer stars. With no hints, it takes par or better to score 100.
 - Pressing a puzzle's recorded keys from its start, with no hints, wins with at least 100 points.
+- No line of a built puzzle has a listed word as a whole word, at its start or after any key of its recorded solution.
 - A save writes the puzzle as it began, with her solution just if it beats par. Those bytes are always accepted, and open as the same lines, locks, carets, goal and solution. The screen opens on the puzzle that was read from the file, with no keys or hints.
 - A file that's accepted has exactly one `|` in each line and only lower-case letters and spaces in its goal, and no letter, lock, caret or key in it is dropped.
 - The program's only calls on files are the one that reads a file and the one that makes a new file. That second call, from Stet's library, is trusted not to replace one.

@@ -1,4 +1,4 @@
-// Builds puzzles by playing hidden keys, and throws away the dull ones.
+// Builds puzzles by playing hidden keys, and throws away the dull ones and the rude ones.
 import random { Rng }
 import ./board { Board, Caret, Edit, Glyph, Key, Letter, Move, played }
 import ./levels { Level }
@@ -14,16 +14,13 @@ const lock_chance = 0.13
 
 pub fn generate(edit rng: Rng, level: Level) -> Puzzle {
   // A player who follows the solution never sees a listed word.
-  claim every pressed in 0..=result.solution.size {
-    every line in played(result.start, result.solution[..pressed]).text() {
-      not rude_words.are_in(line)
-    }
-  }
+  claim every pressed in 0..=result.solution.size { is_clean_after(result, pressed) }
 
   loop {
     draft = Draft { start: random_start(edit rng, level), keys: random_keys(edit rng, level) }
     if not is_lively(draft, levels.needed_twists(level)) { continue }
     candidate = spelling.spell(edit rng, draft) else continue
+    if shows_a_rude_word(candidate) { continue }
     if is_misspelled_throughout(candidate) and not has_shortcut(candidate) { return candidate }
   }
 }
@@ -81,6 +78,28 @@ fn is_lively(draft: Draft, needed: [Twist]) -> Bool {
   }
 
   needed.all(twist => seen.has(twist))
+}
+
+fn shows_a_rude_word(candidate: Puzzle) -> Bool {
+  claim result
+    == any pressed in 0..=candidate.solution.size { not is_clean_after(candidate, pressed) }
+
+  for pressed in 0..candidate.solution.size + 1 {
+    invariant every earlier in 0..pressed { is_clean_after(candidate, earlier) }
+
+    lines = candidate.start.after_all(candidate.solution.first_items(pressed)).text()
+    is_rude = lines.any(line => rude_words.are_in(line))
+    prove is_rude == not is_clean_after(candidate, pressed)
+    if is_rude { return true }
+  }
+
+  false
+}
+
+spec fn is_clean_after(built: Puzzle, pressed: Size) -> Bool {
+  every line in played(built.start, built.solution.first_items(pressed)).text() {
+    not rude_words.are_in(line)
+  }
 }
 
 fn is_misspelled_throughout(candidate: Puzzle) -> Bool {

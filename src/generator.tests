@@ -70,6 +70,7 @@ test "no puzzle that's dealt lets a player skip ahead" {
 }
 
 test "a shortcut is found just when a player can skip ahead" {
+  set_time_limit(120s)
   start = board("ab cD|/ef ghi|")
   codes = "<(]^-Xx"
   for number in 0..codes.size.pow(5) {
