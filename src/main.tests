@@ -57,6 +57,19 @@ test "a file that's missing or isn't a puzzle is reported before the screen open
   expect main() == 1 and Stdout.out.is_empty() and Log.lines.any(line => line.contains(message))
 }
 
+test "a file of 65,536 bytes opens, and a larger one is refused" {
+  run_as_written()
+  Env.arguments = ["padded.json"]
+  contents = puzzle_file.encode(small_puzzle())
+  Fs.files["padded.json"] = contents.pad_end(65_537).into_bytes()
+  Stdin.after(1s, "\x03")
+  expect main() == 1 and Stdout.out.is_empty()
+  expect Log.lines == ["carets: can't play that file: it has more than 65,536 bytes"]
+
+  Fs.files["padded.json"] = contents.pad_end(65_536).into_bytes()
+  expect main() == 130 and Stdout.out.contains("A friend's puzzle")
+}
+
 test "a seed deals the same puzzle each time, and another seed doesn't" {
   run_as_written()
   for seed in ["7", "7", "8"] {

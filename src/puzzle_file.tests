@@ -80,10 +80,12 @@ test "a file that was tampered with is refused" {
   expect decode(small_file.replace(from, to)) fails Invalid { .. }
 }
 
-fn refusal(from: Str, to: Str) -> Text {
-  _ = decode(small_file.replace(from, to)) catch e { return "{e.reason}" }
-  "accepted"
+fn verdict(contents: Str) -> Text {
+  opened = decode(contents) catch e { return "{e.reason}" }
+  "par {opened.par()}"
 }
+
+fn refusal(from: Str, to: Str) -> Text { verdict(small_file.replace(from, to)) }
 
 test "a line with two carets is refused, even if they're on one spot" {
   line = each("||redd Foxes", "|redd Foxes|", "redd Foxes")
@@ -93,6 +95,33 @@ test "a line with two carets is refused, even if they're on one spot" {
 test "a goal with a caret or a lock is refused" {
   goal = each("|red foxes", "red foxes|", "red Foxes", "red_foxes", "red |Foxes")
   expect refusal("red foxes", goal) == "its goal may only have lower-case letters and spaces"
+}
+
+// Its lines are all alike.
+fn file_of(line_count: Size, line: Str, goal: Str, codes: Str) -> Text {
+  json.encode(Saved {
+    lines: List.filled(line_count, copy line),
+    goal: List.filled(line_count, copy goal),
+    solution: codes.bytes,
+  })
+}
+
+test "a file may have 20 lines, goals of 200 characters and 500 keys, and no more" {
+  (lines, lefts, letters, expected) = each(
+    (20, 300, 200, "par 500"),
+    (21, 300, 200, "it has more than 20 lines"),
+    (20, 301, 200, "its solution has more than 500 keys"),
+    (20, 299, 201, "a line or its goal has more than 200 characters"),
+  )
+
+  goal = "a".repeat(letters)
+  expect verdict(file_of(lines, "|", goal, "<".repeat(lefts) + goal)) == expected
+}
+
+test "a line may have 200 characters besides its caret" {
+  expect verdict(file_of(1, "|" + "a".repeat(200), "a".repeat(199), "X")) == "par 1"
+  expect verdict(file_of(1, "|" + "a".repeat(201), "a".repeat(200), "X"))
+    == "a line or its goal has more than 200 characters"
 }
 
 test "saving never replaces a file" {
