@@ -21,6 +21,9 @@ Options is cli.Cli { file as "FILE" }
 // No code in the program can replace or remove a file.
 claim never uses files except [io.read, io.save_new]
 
+// Nor does any read more of a file than README.md allows.
+claim before io.read(_, max_bytes) { max_bytes == 65_536 }
+
 // How long the program has to finish after a signal such as SIGTERM.
 const time_to_stop = 5s
 

@@ -10,6 +10,16 @@ pub type Puzzle {
   claim can_be_played(@start, @solution) and played(@start, @solution).text() == @goal
   claim @start.text() != @goal
   claim is_one_caret_per_line(@start)
+  claim is_within_limits(@start, @goal, @solution)
+
+// The limits that README.md gives.
+spec fn is_within_limits(start: Board, goal: [List<Glyph>], solution: [Key]) -> Bool {
+  start.lines.size <= 20
+    and goal.size <= 20
+    and every line in start.lines { line.size <= 200 }
+    and every line in goal { line.size <= 200 }
+    and solution.size <= 500
+}
 
 spec fn is_one_caret_per_line(start: Board) -> Bool {
   none_is_bare = every row in 0..start.lines.size {
