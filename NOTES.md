@@ -3,7 +3,6 @@
 ## Open questions about the spec
 - **How do carets meet, if each has its own line?** The spec says that line ends stop them, so they can't wrap. Here Up and Down move them between lines, and the top and bottom lines stop them as line ends do.
 - **Does "save puzzles for friends" include writing her own?** Here it means saving the puzzle that she's playing. There's no editor.
-- **How large may a friend's file be?** There's no limit. Opening a file and undoing both replay its keys, so one made by hand with 100,000 letters and as many keys takes 17 seconds to open. A saved puzzle is under a kilobyte, so the game could refuse large files.
 - **Should Ctrl-Z do nothing in the menu?** It undoes during a puzzle, but in the menu it suspends the program, as it does elsewhere in a terminal. `fg` brings the game back as it was.
 
 ## Rules that must always hold
@@ -13,8 +12,9 @@
 4. **Every puzzle can be solved.** Its recorded solution turns its lines into the goal, whether the game built it or a friend sent it.
 5. **Undo puts back exactly what I had:** the text, the locks and every caret, even those that had merged.
 6. **A better solution never scores less.**
-7. **My friend gets the puzzle that I saved,** and saving never replaces another file.
+7. **My friend gets the puzzle that I saved.** Every file that the game saves opens again, and saving never replaces another file.
 8. **No puzzle that the game builds shows me a listed word,** if I follow its solution.
+9. **Whatever file a friend sends me, it opens or is refused within a second.**
 
 ## Other rules
 - Up and Down keep a caret's column, or go to the end of a shorter line. They don't remember an earlier column.
@@ -33,4 +33,5 @@
 - Ctrl-S saves the puzzle as it began, in the first free name of carets-1.json, carets-2.json and so on. If the solution on her screen beats par, it becomes the recorded one, so her friend has to match it.
 - In a file, `|` is a caret, a capital is a locked letter and `_` is a locked space. The solution is in base64, which hides it only from a glance.
 - A file is refused unless each line has one caret, its goal has no carets or locks, there's something to correct and its solution works.
+- The limit of 200 characters is on a line as it starts, and on its goal. Her keys, or the solution's, may make it longer on the way.
 - Scores and progress aren't kept between runs.

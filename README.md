@@ -30,6 +30,8 @@ Install it as `carets`. Every level fits in 80 by 24. In a shorter window, Page 
 
 Ctrl-Z undoes a key, Ctrl-R restarts, `?` gives a hint, Ctrl-N deals a new puzzle and Esc opens the menu. Ctrl-S saves the puzzle in the working folder, as a file to send to a friend.
 
+A file may have at most 65,536 bytes, 20 lines, 200 characters in a line or a goal line (not counting the caret), and 500 keys in its solution. If a file is refused, the program says why and exits with 1.
+
 Red letters have to go, and the green ones in a goal have to be typed. Locked letters are underlined, on yellow.
 
 *Par* is the length of the puzzle's recorded solution, and can sometimes be beaten. A solution scores 100 × (par − hints) ÷ keys, rounded down. 60 points earn two stars, and 100 earn three.
@@ -47,12 +49,12 @@ These proofs are about the rules behind the screen. That the screen passes each 
 - A game has a score just when its text matches the goal, and the score follows the formula above. On one puzzle, fewer keys and hints never score less, and more points never earn fewer stars. With no hints, it takes par or better to score 100.
 - Pressing a puzzle's recorded keys from its start, with no hints, wins with at least 100 points.
 - No line of a built puzzle has a listed word as a whole word, at its start or after any key of its recorded solution.
-- A save writes the puzzle as it began, with her solution just if it beats par. Those bytes are always accepted, and open as the same lines, locks, carets, goal and solution. The screen opens on the puzzle that was read from the file, with no keys or hints.
-- A file that's accepted has exactly one `|` in each line and only lower-case letters and spaces in its goal, and no letter, lock, caret or key in it is dropped.
+- A save writes the puzzle as it began, with her solution just if it beats par. Once they're read, those bytes are always accepted, and open as the same lines, locks, carets, goal and solution. The screen opens on the puzzle that was read from the file, with no keys or hints.
+- A file that's accepted has exactly one `|` in each line and only lower-case letters and spaces in its goal, and no letter, lock, caret or key in it is dropped. It's within the limits above.
 - The program's only calls on files are the one that reads a file and the one that makes a new file. That second call, from Stet's library, is trusted not to replace one.
 
 ## What's checked as it runs
-Whenever a puzzle is built or opened, it's checked that each line starts with one caret, that there's something to correct, and that the recorded solution reaches the goal. It's proved that no puzzle gets past that check, and that it refuses no sound puzzle.
+Whenever a puzzle is built or opened, it's checked that its lines and keys are within the limits, that each line starts with one caret, that there's something to correct, and that the recorded solution reaches the goal. It's proved that no puzzle gets past that check, and that it refuses no sound puzzle.
 
 ## What's only tested
 - Which key on the keyboard does what, and its name in hints. Each binding is sent to the screen as a terminal's bytes, and the board is read back.
@@ -60,6 +62,8 @@ Whenever a puzzle is built or opened, it's checked that each line starts with on
 - The rest of the menu, going on to the next level, and the points that each star takes.
 - That the generator finds a puzzle, with real words, its level's twists and no shortcut.
 - That Ctrl-S saves and names the right file, and that a save survives a power cut whole or not at all.
+- That the largest puzzle's file is under 65,536 bytes, so that it can be read.
+- That a file opens or is refused within a second. That's timed on the slowest file that the limits allow.
 - That each key keeps its code in a file, so that files from earlier versions still open.
 
 ## The code

@@ -16,7 +16,7 @@ const margin = 6
 const scrollbar_width = 1
 
 // Marking compares each letter with each of the goal's, on every key. So a line that's far longer
-// than any screen, which only a file made by hand can have, is drawn without marks.
+// than any screen, which takes a lot of typing, is drawn without marks.
 const most_pairs_compared = 500 * 500
 
 // The columns of a line's letters that have to go, and of its goal's that have to be typed.

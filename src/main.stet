@@ -60,7 +60,7 @@ fn main() -> u8 {
   options = cli.read<Options>("carets") catch e { return cli.report(e) }
   var app = App.new(options.seed else Random.below(Int.max_value()))
   if options.file is some(file) {
-    app.open(puzzle_file.decode(io.read(file.path())) catch e {
+    app.open(puzzle_file.decode(puzzle_file.read(file.path())) catch e {
       return match e {
         io.Error(problem) => io.report(1, "carets: can't read the puzzle: {problem}")
         puzzle_file.Invalid(problem) =>

@@ -1,6 +1,11 @@
 // A puzzle, which can't be made without a solution.
 import ./board { Board, Glyph, Key, can_be_played, order_is_always_ignored, played }
 
+// Making a puzzle plays every key on every line, and these keep that quick.
+const max_lines = 20
+const max_line_length = 200
+const max_keys = 500
+
 pub type Puzzle {
   pub readonly start: Board,
   pub readonly goal: List<List<Glyph>>,
@@ -36,6 +41,9 @@ spec fn is_one_caret_per_line(start: Board) -> Bool {
 }
 
 pub table Flaw     | message: LogLine {
+  too_many_lines   | "it has more than {max_lines} lines"
+  line_too_long    | "a line or its goal has more than {max_line_length} characters"
+  too_many_keys    | "its solution has more than {max_keys} keys"
   misplaced_carets | "each line has to start with one caret"
   already_solved   | "there's nothing to correct"
   wrong_solution   | "its recorded solution doesn't reach its goal"
@@ -48,7 +56,8 @@ pub fn Puzzle.new(
 ) -> Puzzle {
   // Every sound puzzle is accepted, just as it was given.
   claim succeeds
-    == (is_one_caret_per_line(old start)
+    == (is_within_limits(old start, old goal, old solution)
+      and is_one_caret_per_line(old start)
       and (old start).text() != old goal
       and played(old start, old solution).text() == old goal)
   claim if succeeds {
@@ -64,6 +73,10 @@ pub fn Puzzle.new(
     }
   }
 
+  if start.lines.size > max_lines or goal.size > max_lines { fail Flaw.too_many_lines }
+  if start.lines.any(line => line.size > max_line_length) { fail Flaw.line_too_long }
+  if goal.any(line => line.size > max_line_length) { fail Flaw.line_too_long }
+  if solution.size > max_keys { fail Flaw.too_many_keys }
   if not has_one_caret_per_line(start) { fail Flaw.misplaced_carets }
   if start.text() == goal { fail Flaw.already_solved }
   reached = start.after_all(solution)

@@ -5,6 +5,8 @@ import ./board { Caret }
 import ./notation
 import ./puzzle { Flaw, Puzzle }
 
+const max_bytes = 65_536
+
 // JSON writes bytes as base64, so a glance at the file doesn't give the solution away.
 data Saved { lines: List<Text>, goal: List<Text>, solution: List<u8> }
 Saved is Json { is_saved = true }
@@ -68,6 +70,12 @@ fn from_saved(saved: Saved) -> Puzzle {
   }
 
   Puzzle.new(start, goal, solution) catch flaw { fail Invalid { reason: flaw.message } }
+}
+
+pub fn read(path: Path) -> List<u8> {
+  io.read(path, max_bytes) catch io.Error { reason: :too_large, .. } {
+    fail Invalid { reason: "it has more than 65,536 bytes" }
+  }
 }
 
 // Saves in the working folder, under the first name that's free, and returns that name.

@@ -62,7 +62,9 @@ test "a puzzle of every level reads back the same" {
 
 test "any solution reads back the same" (keys: List<Key>) {
   start = samples.board("a|b_C/|/ dE f|")
-  made = Puzzle.new(start, start.after_all(keys).text(), keys) catch :already_solved { return }
+  goal = start.after_all(keys).text()
+  if keys.size > 500 or goal.any(line => line.size > 200) { return }
+  made = Puzzle.new(start, goal, keys) catch :already_solved { return }
   expect decode(encode(made)) == made
 }
 
@@ -122,6 +124,12 @@ test "a line may have 200 characters besides its caret" {
   expect verdict(file_of(1, "|" + "a".repeat(200), "a".repeat(199), "X")) == "par 1"
   expect verdict(file_of(1, "|" + "a".repeat(201), "a".repeat(200), "X"))
     == "a line or its goal has more than 200 characters"
+}
+
+test "the largest puzzle is saved in a file that opens again" {
+  codes = "<".repeat(498) + "Xb"
+  largest = decode(file_of(20, "|a" + "A".repeat(199), "b" + "a".repeat(199), codes))
+  expect decode(read("./{save(largest)}")) == largest
 }
 
 test "saving never replaces a file" {

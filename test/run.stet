@@ -1,7 +1,10 @@
 // Types into the built program, PROGRAM, on a terminal of its own, and checks what it draws.
 //
-// One run saves a puzzle of the largest level, and a second opens it.
+// One run saves a puzzle of the largest level, and a second opens it. Others are given the worst
+// files that a friend could send.
+import codec
 import exec
+import io
 import net
 import settings
 import tasks
@@ -43,6 +46,21 @@ fn play(child: exec.Child, steps: [(Str, Str)]) {
   if not exec.wait_for_end(child) is :exited(0) { panic("it didn't end cleanly") }
 }
 
+// It's at every limit, and its keys are all edits, which make the lines longer on the way.
+fn slowest_file() -> Text {
+  lines = List.filled(20, "\"|{"a".repeat(200)}\"").join(",")
+  goal = List.filled(20, "\"b{"a".repeat(199)}\"").join(",")
+  solution = codec.base64("b".repeat(250) + "-".repeat(249) + "X")
+  "\{\"lines\":[{lines}],\"goal\":[{goal}],\"solution\":\"{solution}\"}".pad_end(65_536)
+}
+
+fn expect_refusal(command: exec.Command, reason: Str) {
+  ended = exec.run(command, timeout: 1s)
+  if ended.status is not :exited(1) or not ended.error.contains(reason) {
+    panic("it didn't exit with 1 and say {reason}")
+  }
+}
+
 fn main() {
   program = settings.program("PROGRAM") else panic("PROGRAM isn't set")
 
@@ -58,4 +76,12 @@ fn main() {
 
   :started(friend) = exec.start("{program} carets-1.json", options()) else panic("it didn't start")
   play(friend, [("", "A friend's puzzle"), ("x".repeat(500), "500 keys"), ("\x1a", "499 keys")])
+
+  io.save("slowest.json", slowest_file())
+  began = Clock.monotonic()
+  :started(slowest) = exec.start("{program} slowest.json", options()) else panic("it didn't start")
+  play(slowest, [("", "20 carets   0 keys, par 500")])
+  if Clock.monotonic() - began > 1s { panic("the slowest file took over a second") }
+
+  expect_refusal("{program} /dev/zero", "more than 65,536 bytes")
 }
