@@ -4,6 +4,7 @@
 // files that a friend could send.
 import codec
 import exec
+import file_details
 import io
 import net
 import settings
@@ -84,4 +85,8 @@ fn main() {
   if Clock.monotonic() - began > 1s { panic("the slowest file took over a second") }
 
   expect_refusal("{program} /dev/zero", "more than 65,536 bytes")
+
+  // An archive can hold a named pipe, to which nothing will ever write.
+  file_details.make_pipe("pipe.json", 0x180)
+  expect_refusal("{program} pipe.json", "takes too long to read")
 }
