@@ -34,4 +34,5 @@
 - In a file, `|` is a caret, a capital is a locked letter and `_` is a locked space. The solution is in base64, which hides it only from a glance.
 - A file is refused unless each line has one caret, its goal has no carets or locks, there's something to correct and its solution works.
 - The limit of 200 characters is on a line as it starts, and on its goal. Her keys, or the solution's, may make it longer on the way.
+- A file that hasn't been read after three quarters of a second, such as a pipe that nothing writes to, is refused.
 - Scores and progress aren't kept between runs.

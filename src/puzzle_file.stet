@@ -1,11 +1,15 @@
 // Puzzles as files to send to friends.
 import io
 import json { Json }
+import tasks
 import ./board { Caret }
 import ./notation
 import ./puzzle { Flaw, Puzzle }
 
 const max_bytes = 65_536
+
+// A pipe or a device may never end. This leaves time to open or refuse a file within a second.
+const time_to_read = 750ms
 
 // JSON writes bytes as base64, so a glance at the file doesn't give the solution away.
 data Saved { lines: List<Text>, goal: List<Text>, solution: List<u8> }
@@ -73,8 +77,12 @@ fn from_saved(saved: Saved) -> Puzzle {
 }
 
 pub fn read(path: Path) -> List<u8> {
-  io.read(path, max_bytes) catch io.Error { reason: :too_large, .. } {
-    fail Invalid { reason: "it has more than 65,536 bytes" }
+  tasks.limit_waits(time_to_read, () => io.read(path, max_bytes)) catch e {
+    match e.reason {
+      :too_large => fail Invalid { reason: "it has more than 65,536 bytes" }
+      :busy => fail Invalid { reason: "it takes too long to read" }
+      else => fail e
+    }
   }
 }
 
