@@ -126,6 +126,15 @@ test "a line may have 200 characters besides its caret" {
     == "a line or its goal has more than 200 characters"
 }
 
+test "a solution may waste keys, but not after it has reached the goal" {
+  lefts = "<".repeat(9)
+  expect verdict(file_of(1, "|ab", "b", "{lefts}X")) == "par 10"
+  for codes in ["X{lefts}", "X<", "Xc-", "Xc"] {
+    expect verdict(file_of(1, "|ab", "b", codes))
+      == "its recorded solution reaches its goal before its last key"
+  }
+}
+
 test "the largest puzzle is saved in a file that opens again" {
   codes = "<".repeat(498) + "Xb"
   largest = decode(file_of(20, "|a" + "A".repeat(199), "b" + "a".repeat(199), codes))
