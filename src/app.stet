@@ -99,7 +99,7 @@ pub fn undo_restores(before: Round, key: Key, wants_hint: Bool) -> ProofOnly<Boo
   )
 }
 
-// Pressing the keys of the recorded solution wins the round, with full marks.
+// Every key of the recorded solution can be pressed, and they win the round at exactly par.
 pub fn solution_wins(recorded: Puzzle) -> Bool {
   claim result
 
@@ -111,5 +111,5 @@ pub fn solution_wins(recorded: Puzzle) -> Bool {
     round.press(key)
   }
 
-  round.game.points() is some(points) and points >= 100
+  round.game.keys == recorded.solution and round.game.points() == 100
 }
