@@ -32,7 +32,7 @@
 - The heading and the help keep their rows, so a window of about ten rows has no room for the lines.
 - Ctrl-S saves the puzzle as it began, in the first free name of carets-1.json, carets-2.json and so on. If the solution on her screen beats par, it becomes the recorded one, so her friend has to match it.
 - In a file, `|` is a caret, a capital is a locked letter and `_` is a locked space. The solution is in base64, which hides it only from a glance.
-- A file is refused unless each line has one caret, its goal has no carets or locks, there's something to correct and its solution works.
+- A file is refused unless each line has one caret, its goal has no carets or locks, there's something to correct and its solution reaches the goal with its last key and no sooner. It may waste keys before that.
 - The limit of 200 characters is on a line as it starts, and on its goal. Her keys, or the solution's, may make it longer on the way.
 - A file that hasn't been read after three quarters of a second, such as a pipe that nothing writes to, is refused.
 - Scores and progress aren't kept between runs.

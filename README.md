@@ -47,14 +47,14 @@ These proofs are about the rules behind the screen. That the screen passes each 
 - Undo after a key restores the exact text, locks, carets and count of keys, even with a hint in between. Restart goes back to the start. Closing the menu leaves the game as it was.
 - A hint adds the next key of the recorded solution, if there is one and the puzzle isn't solved, and changes nothing else. No key, undo or restart takes a hint back.
 - A game has a score just when its text matches the goal, and the score follows the formula above. On one puzzle, fewer keys and hints never score less, and more points never earn fewer stars. With no hints, it takes par or better to score 100.
-- Pressing a puzzle's recorded keys from its start, with no hints, wins with at least 100 points.
+- Pressing a puzzle's recorded keys from its start, with no hints, wins with the last of them, for exactly 100 points.
 - No line of a built puzzle has a listed word as a whole word, at its start or after any key of its recorded solution.
 - A save writes the puzzle as it began, with her solution just if it beats par. Once they're read, those bytes are always accepted, and open as the same lines, locks, carets, goal and solution. The screen opens on the puzzle that was read from the file, with no keys or hints.
 - A file that's accepted has exactly one `|` in each line and only lower-case letters and spaces in its goal, and no letter, lock, caret or key in it is dropped. It's within the limits above.
 - The program's only calls on files are the one that reads a file and the one that makes a new file. That second call, from Stet's library, is trusted not to replace one.
 
 ## What's checked as it runs
-Whenever a puzzle is built or opened, it's checked that its lines and keys are within the limits, that each line starts with one caret, that there's something to correct, and that the recorded solution reaches the goal. It's proved that no puzzle gets past that check, and that it refuses no sound puzzle.
+Whenever a puzzle is built or opened, it's checked that its lines and keys are within the limits, that each line starts with one caret, that there's something to correct, and that the recorded solution reaches the goal with its last key and no sooner. It's proved that no puzzle gets past that check, and that it refuses no sound puzzle.
 
 ## What's only tested
 - Which key on the keyboard does what, and its name in hints. Each binding is sent to the screen as a terminal's bytes, and the board is read back.

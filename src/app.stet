@@ -105,8 +105,7 @@ pub fn solution_wins(recorded: Puzzle) -> Bool {
 
   var round = Round { game: Game.new(recorded), level: none }
   for at, key in recorded.solution {
-    invariant round.game.keys.size <= at
-    invariant round.game.is_solved() or round.game.keys == recorded.solution[..at]
+    invariant round.game.keys == recorded.solution[..at]
 
     round.press(key)
   }

@@ -1,6 +1,6 @@
 // One player's attempt at a puzzle.
 import ./board { Board, Key, played }
-import ./puzzle { Puzzle }
+import ./puzzle { Puzzle, runs_past }
 import ./score
 
 // `keys` has the keys that were pressed and not undone. `hints` counts the keys of the recorded
@@ -13,6 +13,7 @@ pub type Game {
 }
   // The board is just what the counted keys make of the start.
   claim identical(@board, played(@puzzle.start, @keys))
+  claim not runs_past(@puzzle.start, @puzzle.goal, @keys)
   claim @hints <= @puzzle.solution.size
 
 pub fn Game.new(take puzzle: Puzzle) -> Game {

@@ -75,7 +75,11 @@ test "a shortcut is found just when a player can skip ahead" {
   codes = "<(]^-Xx"
   for number in 0..codes.size.pow(5) {
     keys = keys_for(List.filled_by(5, place => codes[number / codes.size.pow(place) % codes.size]))
-    made = Puzzle.new(start, start.after_all(keys).text(), keys) catch :already_solved { continue }
+    made = Puzzle.new(start, start.after_all(keys).text(), keys) catch :already_solved
+        | :runs_past_goal {
+      continue
+    }
+
     expect has_shortcut(made) == can_skip_ahead(made)
   }
 }

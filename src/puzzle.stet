@@ -11,11 +11,17 @@ pub type Puzzle {
   pub readonly goal: List<List<Glyph>>,
   pub readonly solution: List<Key>,
 }
-  // The recorded solution reaches the goal, and the start isn't there already.
+  // The recorded solution reaches the goal with its last key, and the start isn't there already.
   claim can_be_played(@start, @solution) and played(@start, @solution).text() == @goal
+  claim not runs_past(@start, @goal, @solution)
   claim @start.text() != @goal
   claim is_one_caret_per_line(@start)
   claim is_within_limits(@start, @goal, @solution)
+
+// Whether any of these keys comes after the goal has been reached.
+pub spec fn runs_past(start: Board, goal: [List<Glyph>], keys: [Key]) -> Bool {
+  any pressed in 0..keys.size { played(start, keys[..pressed]).text() == goal }
+}
 
 // The limits that README.md gives.
 spec fn is_within_limits(start: Board, goal: [List<Glyph>], solution: [Key]) -> Bool {
@@ -47,6 +53,7 @@ pub table Flaw     | message: LogLine {
   misplaced_carets | "each line has to start with one caret"
   already_solved   | "there's nothing to correct"
   wrong_solution   | "its recorded solution doesn't reach its goal"
+  runs_past_goal   | "its recorded solution reaches its goal before its last key"
 }
 
 pub fn Puzzle.new(
@@ -59,7 +66,8 @@ pub fn Puzzle.new(
     == (is_within_limits(old start, old goal, old solution)
       and is_one_caret_per_line(old start)
       and (old start).text() != old goal
-      and played(old start, old solution).text() == old goal)
+      and played(old start, old solution).text() == old goal
+      and not runs_past(old start, old goal, old solution))
   claim if succeeds {
     identical(result.start, old start)
       and result.goal == old goal
@@ -79,17 +87,50 @@ pub fn Puzzle.new(
   if solution.size > max_keys { fail Flaw.too_many_keys }
   if not has_one_caret_per_line(start) { fail Flaw.misplaced_carets }
   if start.text() == goal { fail Flaw.already_solved }
-  reached = start.after_all(solution)
+  var reached = copy start
+  for at, key in solution {
+    invariant identical(reached, played(start, solution[..at]))
+      and can_be_played(start, solution[..at])
+    invariant every pressed in 0..at { played(start, solution[..pressed]).text() != goal }
+
+    prove every twin: Puzzle {
+      if twin.start == start and twin.solution == solution { reached.text() != twin.goal }
+    } by {
+      if twin.start == start and twin.solution == solution { plays_alike(twin, start, at) }
+    }
+
+    if reached.text() == goal { fail Flaw.runs_past_goal }
+    reached = reached.after(key)
+  }
+
   prove every twin: Puzzle {
     if twin.start == start and twin.solution == solution { reached.text() == twin.goal }
   } by {
-    if twin.start == start and twin.solution == solution {
-      order_is_always_ignored(start, twin.start, solution)
-    }
+    if twin.start == start and twin.solution == solution { plays_alike(twin, start, solution.size) }
   }
 
   if reached.text() != goal { fail Flaw.wrong_solution }
   Puzzle { start, goal, solution }
+}
+
+// With its carets in any order, a puzzle is solved by its last key and by no earlier one.
+proof fn plays_alike(twin: Puzzle, start: Board, pressed: Size) {
+  require start == twin.start, pressed <= twin.solution.size
+  require can_be_played(start, twin.solution[..pressed])
+
+  claim (played(start, twin.solution[..pressed]).text() == twin.goal)
+    == (pressed == twin.solution.size)
+
+  prefix_can_be_played(twin.start, twin.solution, pressed)
+  order_is_always_ignored(start, twin.start, twin.solution[..pressed])
+}
+
+proof fn prefix_can_be_played(start: Board, keys: [Key], pressed: Size) {
+  require can_be_played(start, keys), pressed <= keys.size
+
+  claim can_be_played(start, keys[..pressed])
+
+  if pressed < keys.size { prefix_can_be_played(start, keys[..keys.size - 1], pressed) }
 }
 
 // The number of keys to match or beat. A shorter solution may exist.

@@ -64,7 +64,11 @@ test "any solution reads back the same" (keys: List<Key>) {
   start = samples.board("a|b_C/|/ dE f|")
   goal = start.after_all(keys).text()
   if keys.size > 500 or goal.any(line => line.size > 200) { return }
-  made = Puzzle.new(start, goal, keys) catch :already_solved { return }
+
+  // A solution ends where it first reaches its goal.
+  var needed = 0
+  while start.after_all(keys[..needed]).text() != goal { needed += 1 }
+  made = Puzzle.new(start, goal, keys[..needed]) catch :already_solved { return }
   expect decode(encode(made)) == made
 }
 

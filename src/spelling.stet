@@ -44,8 +44,8 @@ pub fn spell(edit rng: Rng, draft: Draft) -> Puzzle? {
 
   start = Board.of(lines, draft.start.carets.keys()) else panic("the lines kept their lengths")
   Puzzle.new(start, goal, keys) catch flaw {
-    // By chance, the keys may type just what they deleted.
-    if flaw is :already_solved { return none }
+    // By chance, the keys may type just what they deleted, or the last of them may change nothing.
+    if flaw is :already_solved | :runs_past_goal { return none }
     panic("a draft was spelled wrongly: {flaw.message}")
   }
 }
