@@ -93,3 +93,21 @@ test "without a seed, runs don't all deal the same puzzle" {
 
   expect Fs.files["carets-1.json"] != Fs.files["carets-2.json"]
 }
+
+// Opens a puzzle, presses these keys a second apart, and then quits by Ctrl-C.
+fn play(keys: [Str]) {
+  Env.arguments = [puzzle_file.save(small_puzzle())]
+  for at, sent in keys { Stdin.after(1s * (at + 1), sent) }
+  Stdin.after(1s * (keys.size + 1), "\x03")
+  expect main() == 130
+}
+
+fn times_the_shell_was_shown() -> Int { Stdout.out.utf8_lossy().count("\x1b[?1049l") }
+
+test "Ctrl-Z in the menu neither leaves the screen nor undoes a key" {
+  run_as_written()
+  play(["\x1b[C", "\x1b", "\x1a", "\x1b"])
+  expect times_the_shell_was_shown() == 1
+  (_, since_the_menu) = Stdout.out.cut_bytes("Word jumps")
+  expect since_the_menu?.contains("1 key, par 2") == true
+}
