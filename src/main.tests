@@ -111,3 +111,23 @@ test "Ctrl-Z in the menu neither leaves the screen nor undoes a key" {
   (_, since_the_menu) = Stdout.out.cut_bytes("Word jumps")
   expect since_the_menu?.contains("1 key, par 2") == true
 }
+
+// The ways from one screen to another.
+table Step        | sent: Str {
+  escape          | "\x1b"
+  enter           | "\r"
+  solve           | "\x12\t\x7f"
+  hint            | "?"
+  undo            | "\x1a"
+  enter_and_undo  | "\r\x1a"
+  escape_and_undo | "\x1b\x1a"
+}
+
+type Steps = List<Step> where it.size <= 6
+
+test "Ctrl-Z never leaves the screen, wherever she is and in any window" (steps: Steps, rows: u8) {
+  run_as_written()
+  Terminal.rows = 1 + Int(rows) % 30
+  play(steps.map(step => step.sent) + ["\x1a"])
+  expect times_the_shell_was_shown() == 1
+}
