@@ -3,7 +3,6 @@
 ## Open questions about the spec
 - **How do carets meet, if each has its own line?** The spec says that line ends stop them, so they can't wrap. Here Up and Down move them between lines, and the top and bottom lines stop them as line ends do.
 - **Does "save puzzles for friends" include writing her own?** Here it means saving the puzzle that she's playing. There's no editor.
-- **Should Ctrl-Z do nothing in the menu?** It undoes during a puzzle, but in the menu it suspends the program, as it does elsewhere in a terminal. `fg` brings the game back as it was.
 
 ## Rules that must always hold
 1. **Every key reaches every caret.** None is skipped, and none acts twice.
@@ -27,6 +26,7 @@
 - A built puzzle has a mistake on every line, and she can't win by dropping a stretch of its solution or replacing it by one key.
 - A puzzle with a listed word is thrown away, and the seed deals its next one. Words whose usual sense is harmless, such as "gay" and "hoes", aren't listed.
 - Enter after a solution goes to the next level, and the last level repeats. After a friend's puzzle it opens the menu.
+- Ctrl-Z does nothing in the menu, and never suspends the program.
 - Hints wrap onto as many as three rows at 80 by 24, and pressed keys have one. A list that doesn't fit shows its latest keys, after an ellipsis.
 - A line has no red or green marks if its length times its goal's is over 250,000.
 - The heading and the help keep their rows, so a window of about ten rows has no room for the lines.

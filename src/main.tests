@@ -2,6 +2,7 @@
 import sockets { FakeSignals }
 import system { FakeDisk, FakeEnv, FakeLog, FakeStdin, FakeStdout }
 import unix { FakeTerminal }
+import extra/tui
 import ./samples { small_puzzle }
 
 with Env = FakeEnv.new(),
@@ -102,14 +103,17 @@ fn play(keys: [Str]) {
   expect main() == 130
 }
 
-fn times_the_shell_was_shown() -> Int { Stdout.out.utf8_lossy().count("\x1b[?1049l") }
+const leave_screen = "\x1b[?1049l"
+
+fn times_the_shell_was_shown() -> Int { Stdout.out.utf8_lossy().count(leave_screen) }
 
 test "Ctrl-Z in the menu neither leaves the screen nor undoes a key" {
   run_as_written()
   play(["\x1b[C", "\x1b", "\x1a", "\x1b"])
   expect times_the_shell_was_shown() == 1
-  (_, since_the_menu) = Stdout.out.cut_bytes("Word jumps")
-  expect since_the_menu?.contains("1 key, par 2") == true
+  var screen = tui.Pane.new(80, 24, 0)
+  _ = screen.push(Stdout.out.cut_bytes(leave_screen).0)
+  expect screen.frame(0).text().contains("1 key, par 2")
 }
 
 // The ways from one screen to another.

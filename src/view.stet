@@ -52,6 +52,9 @@ fn show_menu(edit state: App) {
   }
 
   if ui.is_pressed(:char('q'), help: "quit") { ui.quit() }
+
+  // She's used to it as undo, and it would suspend the program if nothing took it.
+  _ = ui.is_pressed(:char('z'), mods: :ctrl)
 }
 
 fn show_round(edit round: Round) {
