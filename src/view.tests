@@ -439,3 +439,26 @@ test "each twist is explained, and a merge comes before the others" {
   var state = playing(puzzle_solved_by(lines, "x"))
   expect type_into(edit state, [sent]).contains(notice)
 }
+
+fn names_paging(screen: Str) -> Bool { screen.contains("Page Up") and screen.contains("Page Down") }
+
+// In a narrow window, the words wrap.
+fn says_too_small(screen: Str) -> Bool { screen.words().list().join("").contains("toosmall") }
+
+test "a short window has no false carets, and says why lines are missing" {
+  var state = App.new(7), session = ui.Session.new((80, 16))
+  session.send_keys("\x1b[F\r")
+  short = render(edit session, edit state).text()
+  expect short.count("┃") == short.count("goal")
+    and names_paging(short)
+    and not says_too_small(short)
+
+  session.resize((80, 9))
+  session.send_keys("\t")
+  tiny = render(edit session, edit state).text()
+  expect tiny.contains("The window is too small") and tiny.contains("1 key,")
+
+  session.resize((80, 24))
+  full = render(edit session, edit state).text()
+  expect full.count("goal") == 5 and not full.contains("Page") and not says_too_small(full)
+}
