@@ -462,3 +462,61 @@ test "a short window has no false carets, and says why lines are missing" {
   full = render(edit session, edit state).text()
   expect full.count("goal") == 5 and not full.contains("Page") and not says_too_small(full)
 }
+
+// It has a line for each of these letters, with the caret before that letter.
+fn lettered_puzzle(letters: Str) -> Puzzle {
+  puzzle_solved_by(letters.bytes.map(letter => "|{Char(letter)}").join("/"), "End z")
+}
+
+// Pages down to the end. Either each line is seen above its goal, or the screen says why not.
+fn expect_honest_window(size: (Int, Int), letters: Str, keys: Str) {
+  var state = playing(lettered_puzzle(letters)), session = ui.Session.new(size), seen = Set<u8>()
+  session.send_keys(keys)
+  for _ in 0..2 * letters.size {
+    screen = render(edit session, edit state).text()
+    if says_too_small(screen) {
+      expect not screen.contains("goal") and not screen.contains("┃")
+      expect size.0 < 20 or size.1 < if size.0 < 80 { 20 } else { 11 }
+      return
+    }
+
+    rows = screen.lines()
+    var in_sight = List<u8>()
+    for at, row in rows {
+      (_, some(after_caret)) = row.cut_text("┃") else continue
+      expect row.count("┃") == 1 and not row.contains("goal") and not after_caret.is_empty()
+      if rows.get(at + 1)?.starts_with("  goal   {after_caret[..1]}") == true {
+        in_sight.push(after_caret[0])
+      }
+    }
+
+    expect names_paging(screen) == (in_sight.size < letters.size)
+    seen.extend(in_sight)
+    if seen.size == letters.size { break }
+    session.send_keys("\x1b[6~")
+  }
+
+  expect seen.size == letters.size
+}
+
+test "any window shows every line, or says how to reach them, or says that it's too small" {
+  (letters, keys) = (each("a", "ab", "abcde"), each("", "??"))
+  for columns in [8, 11, 12, 13, 14, 15, 16, 20, 21, 22, 23, 40, 80] {
+    // The narrowest need a few rows to say anything.
+    for rows in (if columns < 40 { 4 } else { 1 })..=24 {
+      expect_honest_window((columns, rows), letters, keys)
+    }
+  }
+}
+
+test "in any window, the menu's only carets are those in its title" {
+  columns = each(20, 40, 80)
+  for rows in 1..=24 {
+    var state = App.new(1), session = ui.Session.new((columns, rows))
+    for _ in Level.all {
+      screen = render(edit session, edit state).text()
+      expect screen.lines().all(row => row.contains("C A R") or not row.contains("┃"))
+      session.send_keys(down)
+    }
+  }
+}
