@@ -29,7 +29,9 @@
 - Ctrl-Z does nothing in the menu, and never suspends the program.
 - Hints wrap onto as many as three rows at 80 by 24, and pressed keys have one. A list that doesn't fit shows its latest keys, after an ellipsis.
 - A line has no red or green marks if its length times its goal's is over 250,000.
-- The heading and the help keep their rows, so a window of about ten rows has no room for the lines.
+- There's no scrollbar, since only a caret may look like one. The bars in the menu's title are pictures of carets.
+- When any line or goal, or any of the menu's levels, is scrolled out of sight, the screen names Page Up and Page Down.
+- The heading and the help keep their rows. If the rest has no room for a line and its goal, and for those keys' names where they're needed, the screen says that the window is too small. So does a menu with no room for a level. Keys still work.
 - Ctrl-S saves the puzzle as it began, in the first free name of carets-1.json, carets-2.json and so on. If the solution on her screen beats par, it becomes the recorded one, so her friend has to match it.
 - In a file, `|` is a caret, a capital is a locked letter and `_` is a locked space. The solution is in base64, which hides it only from a glance.
 - A file is refused unless each line has one caret, its goal has no carets or locks, there's something to correct and its solution reaches the goal with its last key and no sooner. It may waste keys before that.

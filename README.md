@@ -17,7 +17,7 @@ Here Tab takes each caret to the end of its own word, and one Backspace mends bo
     tmp/main --seed 7         # deal the same puzzles each time
     tmp/main carets-1.json    # play a puzzle that was saved with Ctrl-S
 
-Install it as `carets`. Every level fits in 80 by 24. In a shorter window, Page Up and Page Down scroll, and in a narrower one, a long line slides to follow its leftmost caret.
+Install it as `carets`. Every level fits in 80 by 24. In a shorter window, Page Up and Page Down scroll, and in a narrower one, a long line slides to follow its leftmost caret. If there's no room for a line and its goal, the screen says so.
 
 | Keys | At every caret |
 |-|-|
@@ -59,6 +59,7 @@ Whenever a puzzle is built or opened, it's checked that its lines and keys are w
 ## What's only tested
 - Which key on the keyboard does what, and its name in hints. Each binding is sent to the screen as a terminal's bytes, and the board is read back.
 - All that's drawn, including carets, locks, hints and the red and green marks. The marks are the fewest changes that reach the goal without deleting a lock.
+- What a small window says, and that Ctrl-Z never leaves the screen.
 - The rest of the menu, going on to the next level, and the points that each star takes.
 - That the generator finds a puzzle, with real words, its level's twists and no shortcut.
 - That Ctrl-S saves and names the right file, and that a save survives a power cut whole or not at all.

@@ -3,6 +3,7 @@
 import extra/term_ui as ui
 import extra/tui { Run, Style }
 import ./board { Board, Glyph, Letter }
+import ./small_window
 
 const caret_style = Style { color: :cyan, bold: true }
 const locked_style = Style { color: :black, background: :yellow, underline: true }
@@ -13,7 +14,12 @@ const goal_style = Style { dim: true }
 
 // The width of the words at the left of each line.
 const margin = 6
-const scrollbar_width = 1
+
+// A line has a row, and so does its goal.
+const rows_per_line = 2
+
+// Any narrower, and the ellipsis of a line that's cut short could cover its caret.
+const least_width = 4
 
 // Marking compares each letter with each of the goal's, on every key. So a line that's far longer
 // than any screen, which takes a lot of typing, is drawn without marks.
@@ -25,21 +31,36 @@ data Mistakes { extra: Set<Size> = Set(), missing: Set<Size> = Set() }
 pub fn show(current: Board, goal: [List<Glyph>]) {
   require goal.size == current.lines.size
 
-  text = current.text()
   ui.with_size((columns, rows) => {
-    gap = if rows >= 3 * goal.size - 1 { 1 } else { 0 }
-    ui.scroll("board", takes_focus: false, () => ui.column(gap: gap, () => {
-      for row, wanted in goal {
-        mistakes = find_mistakes(current.lines[row], wanted)
-        first_column = scroll_offset(current, row, wanted, columns - margin - scrollbar_width)
-        ui.column(() => {
-          mark = if text[row] == wanted { "   ✓" } else { "" }
-          show_row(mark, done_style, line_runs(current, row, mistakes), first_column)
-          show_row("goal", goal_style, goal_runs(wanted, mistakes), first_column)
-        })
-      }
-    }))
+    width = columns - margin - small_window.bar_width
+    spare_rows = rows - rows_per_line * goal.size
+    page_rows = if spare_rows >= 0 { rows } else { rows - small_window.help(columns).size }
+    if width < least_width or page_rows < rows_per_line {
+      small_window.show_too_small()
+    } else if spare_rows < 0 {
+      small_window.hide_bar(page_rows)
+      ui.scroll("board", takes_focus: false, () => show_lines(current, goal, width))
+      small_window.show_help(columns)
+    } else {
+      // Spare rows go above and below the lines first, and then between them.
+      padding = if spare_rows >= 2 { 1 } else { 0 }
+      gap = if spare_rows > goal.size { 1 } else { 0 }
+      ui.column(gap: gap, padding: (0, padding), () => show_lines(current, goal, width))
+    }
   })
+}
+
+fn show_lines(current: Board, goal: [List<Glyph>], width: Size) {
+  text = current.text()
+  for row, wanted in goal {
+    mistakes = find_mistakes(current.lines[row], wanted)
+    first_column = scroll_offset(current, row, wanted, width)
+    ui.column(() => {
+      mark = if text[row] == wanted { "   ✓" } else { "" }
+      show_row(mark, done_style, line_runs(current, row, mistakes), first_column)
+      show_row("goal", goal_style, goal_runs(wanted, mistakes), first_column)
+    })
+  }
 }
 
 pub fn show_lock_legend() {

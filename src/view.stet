@@ -10,12 +10,16 @@ import ./keyboard
 import ./levels { Level }
 import ./puzzle_file
 import ./score
+import ./small_window
 
 const title_style = Style { color: :cyan, bold: true }
 const muted = Style { dim: true }
 
 // The width of the title at the left of a list of keys.
 const list_margin = 7
+
+// The menu's title, a row of its text and one level, with blank rows around them.
+const least_menu_rows = 7
 
 pub fn show(edit state: App) {
   ui.column(height: :fill, padding: (2, 0), () => {
@@ -32,19 +36,31 @@ pub fn show(edit state: App) {
 }
 
 fn show_menu(edit state: App) {
-  ui.column(height: :fill, gap: 1, padding: (0, 1), () => {
+  ui.with_size((columns, rows) => ui.column(height: :fill, gap: 1, padding: (0, 1), () => {
     ui.label("C A R┃E T S   I┃N   L O C K┃S T E P", style: title_style)
     ui.text(
       "Each misspelled line has a caret, and every key you press goes to all of them. Use uneven "
         + "words and line ends to make them do different things, in as few keys as you can."
     )
-    index = ui.list("levels", Level.all.size, Int(state.selected), at => {
-      level = Level.all[at]
-      ui.label(" {at + 1}  {level.title.pad_end(12)}{level.lesson}")
+    (first, end) = ui.visible_items("levels")
+    scrolls = end - first < Level.all.size
+    ui.column(() => {
+      if scrolls { small_window.hide_bar(end - first) }
+      index = ui.list("levels", Level.all.size, Int(state.selected), at => {
+        level = Level.all[at]
+        ui.label(" {at + 1}  {level.title.pad_end(12)}{level.lesson}")
+      })
+
+      state.selected = Level.all[index]
     })
 
-    state.selected = Level.all[index]
-  })
+    if rows < least_menu_rows {
+      small_window.show_too_small()
+    } else if scrolls {
+      // It floats in the blank row below, so that it takes none from the list.
+      ui.overlay(:below, () => small_window.show_help(columns))
+    }
+  }))
 
   if ui.is_pressed(:enter, help: "play") { state.deal() }
   if state.round is not none and ui.is_pressed(:escape, help: "back to the puzzle") {
@@ -66,11 +82,9 @@ fn show_round(edit round: Round) {
 
   show_heading(round)
   ui.with_size((columns, rows) => {
-    ui.column(height: :fill, padding: (0, 1), () => {
-      // It's named for the puzzle, so that the next one doesn't start where this was scrolled to.
-      goal = round.game.puzzle.goal
-      ui.component("{goal}", () => board_view.show(round.game.board, goal))
-    })
+    // It's named for the puzzle, so that the next one doesn't start where this was scrolled to.
+    goal = round.game.puzzle.goal
+    ui.component("{goal}", () => board_view.show(round.game.board, goal))
 
     // Hints can't be put away, so they leave most of the room to the lines.
     if round.game.hints > 0 {

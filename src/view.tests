@@ -509,13 +509,23 @@ test "any window shows every line, or says how to reach them, or says that it's 
   }
 }
 
-test "in any window, the menu's only carets are those in its title" {
+test "in any window, the menu's only carets are those in its title, and it says if it scrolls" {
   columns = each(20, 40, 80)
-  for rows in 1..=24 {
-    var state = App.new(1), session = ui.Session.new((columns, rows))
+  var state = App.new(1), session = ui.Session.new((80, 24))
+  for rows in reverse 1..25 {
+    session.send_keys("\x1b[H")
+    session.resize((columns, rows))
     for _ in Level.all {
       screen = render(edit session, edit state).text()
       expect screen.lines().all(row => row.contains("C A R") or not row.contains("┃"))
+      if says_too_small(screen) {
+        expect rows < 9 and not names_paging(screen)
+      } else if rows > 1 or columns > 20 {
+        // One row of 20 columns can't say anything.
+        expect screen.contains(state.selected.title)
+        expect names_paging(screen) == Level.all.any(level => not screen.contains(level.title))
+      }
+
       session.send_keys(down)
     }
   }
