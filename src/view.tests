@@ -1,4 +1,5 @@
 // A Session runs the view with no terminal.
+import random
 import system { FakeDisk }
 import ./player
 import ./puzzle { Puzzle }
@@ -206,13 +207,14 @@ test "letters that have to go are red, and those that have to be typed are green
   expect green == "ab cdeFg hXY/i jkLmn opXY/q rstu vXY"
 }
 
-type Action = press(Key) | undo | restart | hint | visit_menu
+type Action = press(Key) | undo | restart | hint | save | page_down | visit_menu
 type Actions = List<Action> where it.size <= 12
 
-test "the screen agrees with a stack of earlier boards" (actions: Actions) {
+// A stack of earlier boards says what the screen should show after each action.
+fn expect_agreement(actions: [Action], level: Level?) {
   dealt = uneven_puzzle()
-  var state = playing(dealt), session = ui.Session.new((80, 24))
-  var boards = List.filled(1, dealt.start), hints = 0
+  var state = App { ..playing(), round: Round { game: Game.new(dealt), level } }
+  var session = ui.Session.new((80, 24)), boards = List.filled(1, dealt.start), hints = 0
   for action in actions {
     current = copy boards[boards.size - 1]
     is_solved = current.text() == dealt.goal
@@ -233,14 +235,71 @@ test "the screen agrees with a stack of earlier boards" (actions: Actions) {
         session.send_keys("?")
         if not is_solved { hints = min(hints + 1, 3) }
       }
-      :visit_menu => for keys in [escape, "x", down, "\x12", escape] { session.send_keys(keys) }
+      :save => session.send_keys("\x13")
+      :page_down => session.send_keys("\x1b[6~")
+      :visit_menu => for keys in [escape, "x", down, "\x12", "\x1a", escape] {
+        session.send_keys(keys)
+      }
     }
 
     frame = render(edit session, edit state)
     expect player.seen_board(frame) == written(boards[boards.size - 1])
-    expect frame.text().contains("{(boards.size - 1).with_noun("key", "keys")}, par 3")
+    expect frame.text().contains("Solved") == (boards[boards.size - 1].text() == dealt.goal)
+    expect frame.text().contains(" {(boards.size - 1).with_noun("key", "keys")}, par 3")
     expect player.listed(frame, "hint").join(" ") == ["End", "x", "y"][..hints].join(" ")
   }
+}
+
+test "the screen agrees with a stack of earlier boards" (actions: Actions, level: Level?) {
+  expect_agreement(actions, level)
+}
+
+fn pressing(keys: [Key]) -> List<Action> { keys.map(key => Action.press(key)) }
+
+// Drawn actions are too few to solve a puzzle or to make a long game, so these set the scene.
+test "it agrees after each action, whatever her hints and keys, and even once it's solved" {
+  (level, hints, wasted) = (each(none, some(Level.knot)), each(0, 1, 3), each(0, 25))
+  scene = List.filled(hints, Action.hint)
+    + pressing(List.filled(wasted, Key.move(:right)))
+    + pressing(uneven_puzzle().solution[..each(2, 3)])
+
+  for action in [Action.press(:move(:up)), :undo, :restart, :save, :page_down, :visit_menu, :hint] {
+    expect_agreement(scene + [action, :undo, :press(:change(:backspace))], level)
+  }
+}
+
+test "it agrees all through a game that's longer than any solution, and as that's undone" {
+  var rng = random.new(1), actions = List.filled(each(0, 1, 3), Action.hint)
+  moves = board.Move.all.filter(move => move is not :up | :down)
+  for _ in 0..350 {
+    // The lines stay short enough to read, and keep their carets.
+    move = Key.move(moves[rng.below(moves.size)])
+    actions.append(pressing([move, :change(:insert('z')), :change(:backspace)]))
+  }
+
+  for keycap in player.keycaps() { actions.append([:press(keycap.key), :undo]) }
+  expect_agreement(actions + List.filled(3 * 350, Action.undo), none)
+}
+
+fn opened_sample() -> App {
+  var state = App.new(1)
+  state.open(puzzle_solved_by("|sleepyy cats/|redd foxes", "Tab Bksp"))
+  state
+}
+
+test "Ctrl-Z takes back the key that solved the puzzle, and its score" {
+  var state = opened_sample()
+  expect type_into(edit state, ["\t\x7f"]).contains("100 points")
+  frame = frame_after(edit state, ["\x1a"])
+  expect player.seen_board(frame) == "sleepyy| cats/redd| foxes"
+  expect frame.text().contains(" 1 key,") and not frame.text().contains("points")
+}
+
+test "25 keys after a hint all reach both carets" {
+  var state = opened_sample()
+  frame = frame_after(edit state, ["?", "\x1b[C".repeat(25)])
+  expect player.seen_board(frame) == "sleepyy cats|/redd foxes|"
+  expect frame.text().contains(" 25 keys,")
 }
 
 test "a key after the solution changes nothing on the screen" {
