@@ -39,11 +39,12 @@ Red letters have to go, and the green ones in a goal have to be typed. Locked le
 The game keeps a list of common English slurs and obscenities, in src/rude_words.stet, and builds no puzzle that has one as a whole word. It's only a list, so a rude word that isn't on it can still turn up. What you type, and a friend's file, aren't filtered.
 
 ## What's proved
-These proofs are about the rules behind the screen. That the screen passes each key on to them, and what it draws, is only tested. They cover calls that return, and say nothing of running out of memory.
+How a key gets from the terminal to the game's screen, and what that draws, is only tested. The proofs cover calls that return, and say nothing of running out of memory.
 
 - Every move or edit acts at every caret, as the table's right column says. Carets that land on one spot become one, they never split, and the order in which they're handled makes no difference.
 - No key deletes a locked letter.
 - Until a puzzle is solved, each key is played and counted once. After that, keys change nothing.
+- A puzzle's screen passes on every move or edit that it's given, and always listens for undo, restart and hint, whatever keys and hints came before and even once it's solved.
 - Undo after a key restores the exact text, locks, carets and count of keys, even with a hint in between. Restart goes back to the start. Closing the menu leaves the game as it was.
 - A hint adds the next key of the recorded solution, if there is one and the puzzle isn't solved, and changes nothing else. No key, undo or restart takes a hint back.
 - A game has a score just when its text matches the goal, and the score follows the formula above. On one puzzle, fewer keys and hints never score less, and more points never earn fewer stars. With no hints, it takes par or better to score 100.

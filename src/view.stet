@@ -74,7 +74,25 @@ fn show_menu(edit state: App) {
 }
 
 fn show_round(edit round: Round) {
+  // Whatever state the round is in, the screen listens for these keys and acts on them.
+  claim ui.intercept_keys called
+  claim ui.is_pressed(:char('z'), :ctrl) called
+  claim Round.undo.calls.size == if ui.is_pressed(:char('z'), :ctrl) returned true { 1 } else { 0 }
+  claim ui.is_pressed(:char('r'), :ctrl) called
+  claim Round.restart.calls.size
+    == if ui.is_pressed(:char('r'), :ctrl) returned true { 1 } else { 0 }
+  claim ui.is_pressed(:char('?'), :plain) called
+  claim Game.take_hint.calls.size
+    == if ui.is_pressed(:char('?'), :plain) returned true { 1 } else { 0 }
+
   ui.intercept_keys(event => {
+    // A key for the carets is played once, and no other event changes the game here.
+    claim if event is :key(pressed, mods) and keyboard.caret_key(pressed, mods) is some(key) {
+      result and game.is_press(old round.game, key, round.game)
+    } else {
+      not result and identical(round.game, old round.game)
+    }
+
     :key(pressed, mods) = event else return false
     round.press(keyboard.caret_key(pressed, mods) else return false)
     true
