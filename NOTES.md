@@ -1,8 +1,7 @@
 # Notes
 
 ## Open questions about the spec
-- **How do carets meet, if each has its own line?** The spec says that line ends stop them, so they can't wrap. Here Up and Down move them between lines, and the top and bottom lines stop them as line ends do.
-- **Does "save puzzles for friends" include writing her own?** Here it means saving the puzzle that she's playing. There's no editor.
+None.
 
 ## Rules that must always hold
 1. **Every key reaches every caret.** None is skipped, and none acts twice.
@@ -16,7 +15,7 @@
 9. **Whatever file a friend sends me, it opens or is refused within a second.**
 
 ## Other rules
-- Up and Down keep a caret's column, or go to the end of a shorter line. They don't remember an earlier column.
+- Up and Down are how carets come to share a line and meet. They keep a caret's column, or go to the end of a shorter line. They don't remember an earlier column.
 - Backspace and Delete never join lines, and a caret that meets a lock stays where it is. Carets and typing pass locks freely.
 - A capital is typed in lower case. Other characters and pastes are ignored.
 - A puzzle is solved when its text matches, wherever the carets are. It then takes no more keys, until she undoes one or restarts.
