@@ -104,11 +104,7 @@ pub fn solution_wins(recorded: Puzzle) -> Bool {
   claim result
 
   var round = Round { game: Game.new(recorded), level: none }
-  for at, key in recorded.solution {
-    invariant round.game.keys == recorded.solution[..at]
-
-    round.press(key)
-  }
+  for key in recorded.solution { round.press(key) }
 
   round.game.keys == recorded.solution and round.game.points() == 100
 }

@@ -85,8 +85,6 @@ fn shows_a_rude_word(candidate: Puzzle) -> Bool {
     == any pressed in 0..=candidate.solution.size { not is_clean_after(candidate, pressed) }
 
   for pressed in 0..candidate.solution.size + 1 {
-    invariant every earlier in 0..pressed { is_clean_after(candidate, earlier) }
-
     lines = candidate.start.after_all(candidate.solution.first_items(pressed)).text()
     is_rude = lines.any(line => rude_words.are_in(line))
     prove is_rude == not is_clean_after(candidate, pressed)

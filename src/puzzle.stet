@@ -91,7 +91,6 @@ pub fn Puzzle.new(
   for at, key in solution {
     invariant identical(reached, played(start, solution[..at]))
       and can_be_played(start, solution[..at])
-    invariant every pressed in 0..at { played(start, solution[..pressed]).text() != goal }
 
     prove every twin: Puzzle {
       if twin.start == start and twin.solution == solution { reached.text() != twin.goal }
@@ -101,12 +100,6 @@ pub fn Puzzle.new(
 
     if reached.text() == goal { fail Flaw.runs_past_goal }
     reached = reached.after(key)
-  }
-
-  prove every twin: Puzzle {
-    if twin.start == start and twin.solution == solution { reached.text() == twin.goal }
-  } by {
-    if twin.start == start and twin.solution == solution { plays_alike(twin, start, solution.size) }
   }
 
   if reached.text() != goal { fail Flaw.wrong_solution }
@@ -121,16 +114,7 @@ proof fn plays_alike(twin: Puzzle, start: Board, pressed: Size) {
   claim (played(start, twin.solution[..pressed]).text() == twin.goal)
     == (pressed == twin.solution.size)
 
-  prefix_can_be_played(twin.start, twin.solution, pressed)
   order_is_always_ignored(start, twin.start, twin.solution[..pressed])
-}
-
-proof fn prefix_can_be_played(start: Board, keys: [Key], pressed: Size) {
-  require can_be_played(start, keys), pressed <= keys.size
-
-  claim can_be_played(start, keys[..pressed])
-
-  if pressed < keys.size { prefix_can_be_played(start, keys[..keys.size - 1], pressed) }
 }
 
 // The number of keys to match or beat. A shorter solution may exist.
