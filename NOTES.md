@@ -23,7 +23,7 @@ None.
 - A hint shows one more key of the recorded solution, counted from the start and not from where she is. Undo and restart don't take hints back.
 - Every key works on every level. A level only limits the hidden keys, and says which twists they must have.
 - A built puzzle has a mistake on every line, and she can't win by dropping a stretch of its solution or replacing it by one key.
-- A puzzle with a listed word is thrown away, and the seed deals its next one. Words whose usual sense is harmless, such as "gay" and "hoes", aren't listed.
+- A puzzle with a listed word is thrown away, and the seed deals its next one. Words whose usual sense is harmless, such as "gay" and "hoes", aren't listed. Only a line's whole words count, and not the part of a longer word that a narrow window leaves in view.
 - Enter after a solution goes to the next level, and the last level repeats. After a friend's puzzle it opens the menu.
 - Ctrl-Z does nothing in the menu, and never suspends the program.
 - Hints wrap onto as many as three rows at 80 by 24, and pressed keys have one. A list that doesn't fit shows its latest keys, after an ellipsis.

@@ -55,7 +55,7 @@ How a key gets from the terminal to the game's screen, and what that draws, is o
 - The program's only calls on files are the one that reads a file and the one that makes a new file. That second call, from Stet's library, is trusted not to replace one.
 
 ## What's checked as it runs
-Whenever a puzzle is built or opened, it's checked that its lines and keys are within the limits, that each line starts with one caret, that there's something to correct, and that the recorded solution reaches the goal with its last key and no sooner. It's proved that no puzzle gets past that check, and that it refuses no sound puzzle.
+Whenever a puzzle is built or opened, it's checked that its lines and keys are within the limits, that each line starts with one caret, that there's something to correct, and that the recorded solution reaches the goal with its last key and no sooner. It's proved that no puzzle gets past that check, and that it refuses no sound puzzle. Each built puzzle is also checked for listed words, and another is built if it has one.
 
 ## What's only tested
 - Which key on the keyboard does what, and its name in hints. Each binding is sent to the screen as a terminal's bytes, and the board is read back.
@@ -65,7 +65,7 @@ Whenever a puzzle is built or opened, it's checked that its lines and keys are w
 - That the generator finds a puzzle, with real words, its level's twists and no shortcut.
 - That Ctrl-S saves and names the right file, and that a save survives a power cut whole or not at all.
 - That the largest puzzle's file is under 65,536 bytes, so that it can be read.
-- That a file opens or is refused within a second. That's timed on the slowest file that the limits allow.
+- That a file opens or is refused within a second. That's timed on a file that's at every limit, on /dev/zero and on a pipe.
 - That each key keeps its code in a file, so that files from earlier versions still open.
 
 ## The code
