@@ -4,7 +4,7 @@
 None.
 
 ## Rules that must always hold
-1. **Every key reaches every caret.** None is skipped, and none acts twice.
+1. **Every key reaches every caret.** None is skipped, and none acts twice. The maker's Write stage isn't play, and there alone a key goes only to the current line.
 2. **Collisions always end the same way.** All carets act at once on the text as it was, so none goes first. Carets that land on one spot become one, and no key splits them again.
 3. **A locked letter is never deleted.**
 4. **Every puzzle can be solved.** Its recorded solution turns its lines into the goal, whether the game built it or a friend sent it.
@@ -13,6 +13,11 @@ None.
 7. **My friend gets the puzzle that I saved.** Every file that the game saves opens again, and saving never replaces another file.
 8. **No puzzle that the game builds shows me a listed word,** if I follow its solution.
 9. **Whatever file a friend sends me, it opens or is refused within a second.**
+10. **My draft's goal is always what my recorded keys make of my lines.**
+11. **The file that I save opens with exactly the lines, locks, carets and goal that Write shows me.**
+12. **A key that I record does just what it will do when my friend presses it.**
+13. **Undo in one stage of the maker is exact, and never changes my work in the other.**
+14. **The draft and the puzzle in play never affect each other.**
 
 ## Other rules
 - Up and Down are how carets come to share a line and meet. They keep a caret's column, or go to the end of a shorter line. They don't remember an earlier column.
@@ -31,9 +36,17 @@ None.
 - There's no scrollbar, since only a caret may look like one. The bars in the menu's title are pictures of carets.
 - When any line or goal, or any of the menu's levels, is scrolled out of sight, the screen names Page Up and Page Down.
 - The heading and the help keep their rows. If the rest has no room for a line and its goal, and for those keys' names where they're needed, the screen says that the window is too small. So does a menu with no room for a level. Keys still work.
-- Ctrl-S saves the puzzle as it began, in the first free name of carets-1.json, carets-2.json and so on. If the solution on her screen beats par, it becomes the recorded one, so her friend has to match it.
+- In play, Ctrl-S saves the puzzle as it began, in the first free name of carets-1.json, carets-2.json and so on. If the solution on her screen beats par, it becomes the recorded one, so her friend has to match it.
 - In a file, `|` is a caret, a capital is a locked letter and `_` is a locked space. The solution is in base64, which hides it only from a glance.
 - A file is refused unless each line has one caret, its goal has no carets or locks, there's something to correct and its solution reaches the goal with its last key and no sooner. It may waste keys before that.
 - The limit of 200 characters is on a line as it starts, and on its goal. Her keys, or the solution's, may make it longer on the way.
 - A file that hasn't been read after three quarters of a second, such as a pipe that nothing writes to, is refused.
 - Scores and progress aren't kept between runs.
+- In Write, Enter never splits a line. A key that changes no line, lock or caret, such as Up or a Backspace at a lock, leaves nothing to undo. Undo has no limit, and makes current the line that was current just before the change.
+- In Write, every key but Page Up and Page Down scrolls the current line into view, even a key that does nothing.
+- Record shows no goals, since its lines are the goal. Its lines may pass 200 characters. Ctrl-R there can't be undone.
+- Ctrl-R does nothing in Write. Enter and Ctrl-K do nothing in Record, and aren't recorded.
+- A draft's saved solution is its keys, cut off where the text first matches the goal. The draft keeps them all, and isn't unsaved because of those that were cut. A save that's refused or fails leaves it as unsaved as it was.
+- A draft is unsaved if its lines, locks, carets or keys differ from when it was last saved, opened or begun. So undoing back to that makes it saved again, and the stage and the current line don't count.
+- Any other key or a paste ends the warning about an unsaved draft, even a key that does nothing. The mouse and a resize don't.
+- Esc in the menu goes back to the puzzle in play, if there is one, even if she came from the maker. `m` goes back to the stage that she left.
