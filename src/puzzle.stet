@@ -2,8 +2,8 @@
 import ./board { Board, Glyph, Key, can_be_played, order_is_always_ignored, played }
 
 // Making a puzzle plays every key on every line, and these keep that quick.
-const max_lines = 20
-const max_line_length = 200
+pub const max_lines = 20
+pub const max_line_length = 200
 const max_keys = 500
 
 pub type Puzzle {
