@@ -4,7 +4,7 @@ import ./board { Board, Glyph, Key, can_be_played, order_is_always_ignored, play
 // Making a puzzle plays every key on every line, and these keep that quick.
 pub const max_lines = 20
 pub const max_line_length = 200
-const max_keys = 500
+pub const max_keys = 500
 
 pub type Puzzle {
   pub readonly start: Board,

@@ -1,0 +1,66 @@
+// A puzzle that she's making: the lines that she wrote, and the keys that she recorded.
+import ./board { Board, Glyph, Key }
+import ./puzzle { Puzzle, max_keys }
+import ./sheet { Full, Sheet, Stroke }
+
+// `outcome` is what the keys make of the lines. `earlier` has the sheet as it was before each
+// change, for undo.
+pub type Draft {
+  pub readonly sheet: Sheet,
+  pub readonly keys: List<Key>,
+  pub readonly outcome: Board,
+  pub readonly earlier: List<Frozen<Sheet>> = [],
+}
+
+pub fn Draft.blank() -> Draft { Draft.of(Sheet.blank(), []) }
+
+fn Draft.of(take written: Sheet, take keys: List<Key>) -> Draft {
+  Draft { outcome: written.board().after_all(keys), sheet: written, keys }
+}
+
+pub fn Draft.goal(self) -> List<List<Glyph>> { @outcome.text() }
+
+// A stroke that changes no line, lock or caret leaves nothing to undo.
+pub fn Draft.write(edit self, stroke: Stroke) {
+  next = @sheet.after(stroke)
+  if next.lines != @sheet.lines {
+    @earlier.push(Frozen.of(@sheet))
+    @outcome = next.board().after_all(@keys)
+  }
+
+  @sheet = next
+}
+
+pub fn Draft.undo_writing(edit self) {
+  before = @earlier.pop() else return
+  @sheet = before.value
+  @outcome = @sheet.board().after_all(@keys)
+}
+
+pub fn Draft.record(edit self, key: Key) {
+  if @keys.size == max_keys { fail Full.of_keys }
+  @outcome = @outcome.after(key)
+  @keys.push(key)
+}
+
+pub fn Draft.undo_key(edit self) {
+  if @keys.pop() is not none { @outcome = @sheet.board().after_all(@keys) }
+}
+
+pub fn Draft.clear_keys(edit self) {
+  @keys.clear()
+  @outcome = @sheet.board()
+}
+
+// Its solution is her keys, cut off where the text first matches the goal.
+pub fn Draft.to_puzzle(self) -> Puzzle {
+  start = @sheet.board()
+  goal = @goal()
+  var reached = copy start, needed = 0
+  while reached.text() != goal {
+    reached = reached.after(@keys[needed])
+    needed += 1
+  }
+
+  Puzzle.new(start, goal, @keys[..needed])
+}
