@@ -11,37 +11,34 @@ import ./twists
 // until the next key.
 pub data Round { game: Game, level: Level?, notice: Text = "" }
 
+pub type Screen = menu | round
+
 // The round is kept while the menu is open, so that she can go back to it.
-pub data App {
-  rng: Rng,
-  round: Round? = none,
-  is_in_menu: Bool = true,
-  selected: Level = :lockstep,
-}
+pub data App { rng: Rng, round: Round? = none, screen: Screen = :menu, selected: Level = :lockstep }
 
 pub fn App.new(seed: Int) -> App { App { rng: random.new(seed) } }
 
 pub fn App.open(edit self, take shared: Puzzle) {
-  claim not @is_in_menu
+  claim @screen is :round
     and @round is some(round)
     and identical(round.game.puzzle, old shared)
     and round.game.keys.is_empty()
     and round.game.hints == 0
 
   @round = Round { game: Game.new(shared), level: none }
-  @is_in_menu = false
+  @screen = :round
 }
 
 // Starts a new puzzle of the selected level.
 pub fn App.deal(edit self) {
   @round = Round { game: Game.new(generator.generate(edit @rng, @selected)), level: @selected }
-  @is_in_menu = false
+  @screen = :round
 }
 
 // Goes on to the next level, or to the menu after a friend's puzzle.
 pub fn App.advance(edit self) {
   level = @round?.level else {
-    @is_in_menu = true
+    @screen = :menu
     return
   }
 
@@ -51,11 +48,11 @@ pub fn App.advance(edit self) {
 
 pub fn App.close_menu(edit self) {
   claim identical(@round, old @round)
-  claim if @round is not none { not @is_in_menu }
+  claim if @round is not none { @screen is :round }
 
   if @round is some(round) {
     @selected = round.level else @selected
-    @is_in_menu = false
+    @screen = :round
   }
 }
 

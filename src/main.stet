@@ -49,7 +49,7 @@ fn main() -> u8 {
   // The screen then opens on that puzzle, with no keys or hints.
   claim before run_on_screen(shown) {
     every io.read(_, _) returned contents {
-      not shown.is_in_menu
+      shown.screen is :round
         and shown.round is some(round)
         and round.game.puzzle == puzzle_file.decode(contents)
         and round.game.keys.is_empty()

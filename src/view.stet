@@ -1,7 +1,6 @@
 // What the screen shows, and what each key does.
 import extra/term_ui as ui
-import extra/tui { Run, Style }
-import unicode/wrapping
+import extra/tui { Style }
 import ./app { App, Round }
 import ./board { Key }
 import ./board_view
@@ -10,25 +9,21 @@ import ./keyboard
 import ./levels { Level }
 import ./puzzle_file
 import ./score
+import ./screen_parts { muted, show_keys, show_legend, show_pairs, title_style }
 import ./small_window
-
-const title_style = Style { color: :cyan, bold: true }
-const muted = Style { dim: true }
-
-// The width of the title at the left of a list of keys.
-const list_margin = 7
 
 // The menu's title, a row of its text and one level, with blank rows around them.
 const least_menu_rows = 7
 
 pub fn show(edit state: App) {
   ui.column(height: :fill, padding: (2, 0), () => {
-    if state.is_in_menu {
-      show_menu(edit state)
-    } else if edit state.round is some(round) {
-      show_round(edit round)
-      is_solved = round.game.is_solved()
-      handle_leaving(edit state, is_solved)
+    match state.screen {
+      :menu => show_menu(edit state)
+      :round => if edit state.round is some(round) {
+        show_round(edit round)
+        is_solved = round.game.is_solved()
+        handle_leaving(edit state, is_solved)
+      }
     }
 
     ui.key_help()
@@ -133,7 +128,7 @@ fn save(played: Game) -> Text {
 fn handle_leaving(edit state: App, is_solved: Bool) {
   if is_solved and ui.is_pressed(:enter) { state.advance() }
   if ui.is_pressed(:char('n'), mods: :ctrl, help: "new") { state.deal() }
-  if ui.is_pressed(:escape, help: "menu") { state.is_in_menu = true }
+  if ui.is_pressed(:escape, help: "menu") { state.screen = :menu }
 }
 
 fn show_heading(round: Round) {
@@ -153,26 +148,6 @@ fn show_heading(round: Round) {
   ui.label(round.level?.lesson else Level.lockstep.lesson, style: muted)
 }
 
-// Shows as many of the latest keys as fit. It leaves out whole names, since the end of one may
-// read as another.
-fn show_keys(title: Str, keys: [Key], columns: Size, max_rows: Size) {
-  width = max(columns - list_margin, 0)
-  names = keys.last_items(width * max_rows).map(key => keyboard.symbol(key))
-  shown = wrap(names.reversed(), width).first_items(max_rows).sum(row => row.words().count())
-  ui.row(() => {
-    ui.label(
-      if shown < keys.size { "{title} …" } else { title },
-      style: muted,
-      width: :fixed(list_margin),
-    )
-    ui.column(width: :fill, () => for row in wrap(names.last_items(shown), width) { ui.label(row) })
-  })
-}
-
-fn wrap(names: [Text], width: Size) -> List<Text> {
-  wrapping.at_spaces(names.join(" "), F64(width), name => F64(name.char_count()))
-}
-
 fn show_result(played: Game, points: Int) {
   verdict = against_par(played.keys.size - played.puzzle.par())
   ui.label(
@@ -185,26 +160,4 @@ fn show_result(played: Game, points: Int) {
 fn against_par(extra_keys: Int) -> Text {
   if extra_keys == 0 { return "at par" }
   "{extra_keys.abs()} {if extra_keys < 0 { "under" } else { "over" }} par"
-}
-
-fn show_legend() {
-  show_pairs([
-    ("← →", "step"),
-    ("Home End", "line ends"),
-    ("Shift-Tab Tab", "words"),
-    ("↑ ↓", "lines"),
-  ])
-  ui.row(gap: 3, () => {
-    show_pairs([("a-z Space", "type"), ("Backspace Delete", "erase")])
-    board_view.show_lock_legend()
-  })
-}
-
-fn show_pairs(pairs: [(Str, Str)]) {
-  ui.row(
-    gap: 3,
-    () => for (keys, action) in pairs {
-      ui.styled_text([Run { text: keys }, Run { text: " {action}", style: muted }], wraps: false)
-    },
-  )
 }

@@ -11,7 +11,7 @@ const down = "\x1b[B"
 const escape = "\x1b"
 
 fn playing(take dealt: Puzzle = small_puzzle()) -> App {
-  App { ..App.new(1), round: Round { game: Game.new(dealt), level: :lockstep }, is_in_menu: false }
+  App { ..App.new(1), round: Round { game: Game.new(dealt), level: :lockstep }, screen: :round }
 }
 
 fn render(edit session: ui.Session, edit state: App) -> tui.Frame {
@@ -155,8 +155,8 @@ test "Enter goes to the next level only once the puzzle is solved" {
   expect screen_after("\t\x7f\r").contains("2  Line ends")
 }
 
-test "a screen of any size can be drawn" (columns: u8, rows: u8, is_in_menu: Bool) {
-  var state = App { ..playing(), is_in_menu }, session = ui.Session.new((Int(columns), Int(rows)))
+test "a screen of any size can be drawn" (columns: u8, rows: u8, screen: app.Screen) {
+  var state = App { ..playing(), screen }, session = ui.Session.new((Int(columns), Int(rows)))
   session.send_keys("\tabc")
   _ = render(edit session, edit state)
 }
@@ -317,7 +317,7 @@ test "the last level repeats" {
   var state = App {
     ..App.new(1),
     round: Round { game: Game.new(small_puzzle()), level: :knot },
-    is_in_menu: false,
+    screen: :round,
   }
 
   screen = type_into(edit state, ["\t\x7f\r"])
