@@ -4,6 +4,7 @@ import ./board { Key }
 import ./game { Game }
 import ./generator
 import ./levels { Level }
+import ./maker { Maker }
 import ./puzzle { Puzzle }
 import ./twists
 
@@ -11,12 +12,18 @@ import ./twists
 // until the next key.
 pub data Round { game: Game, level: Level?, notice: Text = "" }
 
-pub type Screen = menu | round
+pub type Screen = menu | round | maker
 
-// The round is kept while the menu is open, so that she can go back to it.
-pub data App { rng: Rng, round: Round? = none, screen: Screen = :menu, selected: Level = :lockstep }
+// The round and the maker are kept while another screen is open, so that she can go back to them.
+pub data App {
+  rng: Rng,
+  round: Round? = none,
+  maker: Maker,
+  screen: Screen = :menu,
+  selected: Level = :lockstep,
+}
 
-pub fn App.new(seed: Int) -> App { App { rng: random.new(seed) } }
+pub fn App.new(seed: Int) -> App { App { rng: random.new(seed), maker: Maker.blank() } }
 
 pub fn App.open(edit self, take shared: Puzzle) {
   claim @screen is :round

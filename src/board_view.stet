@@ -16,7 +16,7 @@ const goal_style = Style { dim: true }
 const margin = 6
 
 // A line has a row, and so does its goal.
-const rows_per_line = 2
+const rows_with_goal = 2
 
 // Any narrower, and the ellipsis of a line that's cut short could cover its caret.
 const least_width = 4
@@ -31,36 +31,67 @@ data Mistakes { extra: Set<Size> = Set(), missing: Set<Size> = Set() }
 pub fn show(current: Board, goal: [List<Glyph>]) {
   require goal.size == current.lines.size
 
+  lay_out(goal.size, rows_with_goal, (row, width) => show_line(current, row, goal[row], width))
+}
+
+// As in play, but with a mark beside the line that she's writing.
+pub fn show_written(start: Board, goal: [List<Glyph>], chosen: Size) {
+  require goal.size == start.lines.size
+
+  lay_out(goal.size, rows_with_goal, (row, width) => {
+    show_line(start, row, goal[row], width, is_chosen: row == chosen)
+  })
+}
+
+pub fn show_without_goal(current: Board) {
+  lay_out(current.lines.size, 1, (row, width) => {
+    show_row([], line_runs(current, row, Mistakes {}), scroll_offset(current, row, [], width))
+  })
+}
+
+// Fits the lines in the window. `show_one` is given a line's row, and the width for its letters.
+fn lay_out(line_count: Size, rows_per_line: Size, show_one: fn(Size, Size)) {
   ui.with_size((columns, rows) => {
     width = columns - margin - small_window.bar_width
-    spare_rows = rows - rows_per_line * goal.size
+    spare_rows = rows - rows_per_line * line_count
     page_rows = if spare_rows >= 0 { rows } else { rows - small_window.help(columns).size }
     if width < least_width or page_rows < rows_per_line {
       small_window.show_too_small()
     } else if spare_rows < 0 {
       small_window.hide_bar(page_rows)
-      ui.scroll("board", takes_focus: false, () => show_lines(current, goal, width))
+      ui.scroll(
+        "board",
+        takes_focus: false,
+        () => for row in 0..line_count { show_one(row, width) },
+      )
       small_window.show_help(columns)
     } else {
       // Spare rows go above and below the lines first, and then between them.
       padding = if spare_rows >= 2 { 1 } else { 0 }
-      gap = if spare_rows > goal.size { 1 } else { 0 }
-      ui.column(gap: gap, padding: (0, padding), () => show_lines(current, goal, width))
+      gap = if spare_rows > line_count { 1 } else { 0 }
+      ui.column(gap: gap, padding: (0, padding), () => {
+        for row in 0..line_count { show_one(row, width) }
+      })
     }
   })
 }
 
-fn show_lines(current: Board, goal: [List<Glyph>], width: Size) {
-  text = current.text()
-  for row, wanted in goal {
-    mistakes = find_mistakes(current.lines[row], wanted)
-    first_column = scroll_offset(current, row, wanted, width)
-    ui.column(() => {
-      mark = if text[row] == wanted { "   ✓" } else { "" }
-      show_row(mark, done_style, line_runs(current, row, mistakes), first_column)
-      show_row("goal", goal_style, goal_runs(wanted, mistakes), first_column)
-    })
-  }
+fn show_line(current: Board, row: Size, goal: [Glyph], width: Size, is_chosen: Bool = false) {
+  line = current.lines[row]
+  mistakes = find_mistakes(line, goal)
+  first_column = scroll_offset(current, row, goal, width)
+  marks: List<Run> = [
+    Run { text: if is_chosen { ">  " } else { "   " }, style: caret_style },
+    Run {
+      text: if line.map(letter => letter.glyph) == goal { "✓" } else { "" },
+      style: done_style,
+    },
+  ]
+
+  ui.column(() => {
+    show_row(marks, line_runs(current, row, mistakes), first_column)
+    show_row([Run { text: "goal", style: goal_style }], goal_runs(goal, mistakes), first_column)
+  })
 }
 
 pub fn show_lock_legend() {
@@ -70,9 +101,9 @@ pub fn show_lock_legend() {
   )
 }
 
-fn show_row(title: Str, title_style: Style, take runs: List<Run>, first_column: Size) {
+fn show_row(take title: List<Run>, take runs: List<Run>, first_column: Size) {
   ui.row(() => {
-    ui.label(title, style: title_style, width: :fixed(margin))
+    ui.styled_text(title, wraps: false, width: :fixed(margin))
     ui.styled_text(runs, wraps: false, width: :fill, first_column: first_column)
   })
 }

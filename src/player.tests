@@ -52,20 +52,32 @@ pub fn listed(frame: Frame, title: Str) -> List<Text> {
   rows[first..end].flat_map(row => row.words().map(word => copy word))[1..]
 }
 
-// The lines in their notation, going by README.md: a locked letter is underlined, on yellow.
-pub fn seen_board(frame: Frame) -> Text {
-  marked_rows(frame, 1, style => style.underline and style.background is :yellow)
+// README.md says that a locked letter is underlined, on yellow.
+pub fn is_locked(style: Style) -> Bool { style.underline and style.background is :yellow }
+
+// The lines in their notation.
+pub fn seen_board(frame: Frame) -> Text { marked_rows(frame, 1, is_locked) }
+
+pub fn goal_rows(frame: Frame) -> List<Size> {
+  var found = List<Size>()
+  for at, line in frame.text().lines() {
+    if line.starts_with("  goal") { found.push(at) }
+  }
+
+  found
 }
 
-// Reads the rows that are this far above each goal, with a capital where the style stands out.
+// Reads the rows that are this far above each goal.
 pub fn marked_rows(frame: Frame, rows_above_goal: Size, is_marked: fn(Style) -> Bool) -> Text {
+  read_rows(frame, goal_rows(frame).map(at => Size(at - rows_above_goal)), is_marked)
+}
+
+// Reads these rows, with a capital where the style stands out.
+pub fn read_rows(frame: Frame, wanted: [Size], is_marked: fn(Style) -> Bool) -> Text {
   runs = frame.runs()
   var rows = List<Text>()
-  for at, line in frame.text().lines() {
-    if not line.starts_with("  goal") { continue }
-    cells = runs[at - rows_above_goal].flat_map(
-      run => run.text.char_list().map(char => (char, run.style))
-    )
+  for at in wanted {
+    cells = runs[at].flat_map(run => run.text.char_list().map(char => (char, run.style)))
     rows.push(
       cells[min(margin, cells.size)..]
         .map(((char, style)) => written_cell(char, is_marked(style)))

@@ -7,6 +7,7 @@ import ./board_view
 import ./game { Game }
 import ./keyboard
 import ./levels { Level }
+import ./maker_view
 import ./puzzle_file
 import ./score
 import ./screen_parts { muted, show_keys, show_legend, show_pairs, title_style }
@@ -23,6 +24,10 @@ pub fn show(edit state: App) {
         show_round(edit round)
         is_solved = round.game.is_solved()
         handle_leaving(edit state, is_solved)
+      }
+      :maker => {
+        maker_view.show(edit state.maker)
+        if ui.is_pressed(:escape, help: "menu") { state.screen = :menu }
       }
     }
 
@@ -62,6 +67,7 @@ fn show_menu(edit state: App) {
     state.close_menu()
   }
 
+  if ui.is_pressed(:char('m'), help: "make") { state.screen = :maker }
   if ui.is_pressed(:char('q'), help: "quit") { ui.quit() }
 
   // She's used to it as undo, and it would suspend the program if nothing took it.

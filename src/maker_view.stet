@@ -1,0 +1,62 @@
+// What the maker shows, and what each key does there.
+import extra/term_ui as ui
+import extra/tui { Style }
+import ./board_view
+import ./keyboard
+import ./maker { Maker, Stage }
+import ./screen_parts { muted, show_keys, show_legend, title_style }
+
+pub fn show(edit state: Maker) {
+  ui.intercept_keys(event => {
+    :key(pressed, mods) = event else return false
+    state.press(keyboard.caret_key(pressed, mods) else return false)
+    true
+  })
+
+  show_heading(state)
+  ui.with_size((columns, rows) => show_draft(state, columns, rows))
+  ui.label(state.notice, style: Style { color: :yellow })
+  show_legend()
+  handle_shortcuts(edit state)
+}
+
+fn handle_shortcuts(edit state: Maker) {
+  if ui.is_pressed(:char('t'), mods: :ctrl, help: "stage") { state.switch_stage() }
+  if state.stage is :write {
+    if ui.is_pressed(:enter) { state.write(:add_line) }
+    if ui.is_pressed(:char('k'), mods: :ctrl, help: "lock") { state.write(:toggle_lock) }
+  } else if ui.is_pressed(:char('r'), mods: :ctrl, help: "wipe") {
+    state.clear_keys()
+  }
+
+  if ui.is_pressed(:char('z'), mods: :ctrl, help: "undo") { state.undo() }
+}
+
+table heading(stage: Stage) -> (Str, Str) {
+  :write  => ("Write", "Keys go to the marked line. ↑ ↓ choose it, Enter adds one, Ctrl-T records.")
+  :record => ("Record", "Keys go to every caret, and what they leave is the goal. Ctrl-T writes.")
+}
+
+fn show_heading(state: Maker) {
+  (title, lesson) = heading(state.stage)
+  ui.row(gap: 3, () => {
+    ui.label(title, style: title_style)
+    ui.spacer()
+    ui.label(state.draft.keys.size.with_noun("key", "keys"), style: Style { bold: true })
+  })
+
+  ui.label(lesson, style: muted)
+}
+
+fn show_draft(state: Maker, columns: Size, rows: Size) {
+  made = state.draft
+
+  // It's named for the stage, so that one doesn't start where the other was scrolled to.
+  ui.component(state.stage.name, () => match state.stage {
+    :write => board_view.show_written(made.sheet.board(), made.goal(), made.sheet.current)
+    :record => board_view.show_without_goal(made.outcome)
+  })
+
+  max_rows = if state.stage is :record { max(rows / 5, 1) } else { 1 }
+  show_keys("keys", made.keys, columns, max_rows)
+}
