@@ -28,6 +28,9 @@ const most_pairs_compared = 500 * 500
 // The columns of a line's letters that have to go, and of its goal's that have to be typed.
 data Mistakes { extra: Set<Size> = Set(), missing: Set<Size> = Set() }
 
+// The line that she's writing, which comes into view whenever `keys_seen` changes.
+pub data Chosen { row: Size, keys_seen: Size }
+
 pub fn show(current: Board, goal: [List<Glyph>]) {
   require goal.size == current.lines.size
 
@@ -35,11 +38,11 @@ pub fn show(current: Board, goal: [List<Glyph>]) {
 }
 
 // As in play, but with a mark beside the line that she's writing.
-pub fn show_written(start: Board, goal: [List<Glyph>], chosen: Size) {
+pub fn show_written(start: Board, goal: [List<Glyph>], chosen: Chosen) {
   require goal.size == start.lines.size
 
-  lay_out(goal.size, rows_with_goal, (row, width) => {
-    show_line(start, row, goal[row], width, is_chosen: row == chosen)
+  lay_out(goal.size, rows_with_goal, chosen, (row, width) => {
+    show_line(start, row, goal[row], width, is_chosen: row == chosen.row)
   })
 }
 
@@ -50,7 +53,12 @@ pub fn show_without_goal(current: Board) {
 }
 
 // Fits the lines in the window. `show_one` is given a line's row, and the width for its letters.
-fn lay_out(line_count: Size, rows_per_line: Size, show_one: fn(Size, Size)) {
+fn lay_out(
+  line_count: Size,
+  rows_per_line: Size,
+  chosen: Chosen? = none,
+  show_one: fn(Size, Size),
+) {
   ui.with_size((columns, rows) => {
     width = columns - margin - small_window.bar_width
     spare_rows = rows - rows_per_line * line_count
@@ -59,11 +67,7 @@ fn lay_out(line_count: Size, rows_per_line: Size, show_one: fn(Size, Size)) {
       small_window.show_too_small()
     } else if spare_rows < 0 {
       small_window.hide_bar(page_rows)
-      ui.scroll(
-        "board",
-        takes_focus: false,
-        () => for row in 0..line_count { show_one(row, width) },
-      )
+      scroll_page(page_rows, chosen, () => for row in 0..line_count { show_one(row, width) })
       small_window.show_help(columns)
     } else {
       // Spare rows go above and below the lines first, and then between them.
@@ -72,6 +76,20 @@ fn lay_out(line_count: Size, rows_per_line: Size, show_one: fn(Size, Size)) {
       ui.column(gap: gap, padding: (0, padding), () => {
         for row in 0..line_count { show_one(row, width) }
       })
+    }
+  })
+}
+
+// The library only scrolls by a distance, and doesn't say where it is. So a page that has a chosen
+// line is named to start from the top at each key or resize, and once that has been laid out, it's
+// scrolled to put the line in the middle.
+fn scroll_page(page_rows: Size, chosen: Chosen?, show_lines: fn()) {
+  line = chosen else return ui.scroll("board", takes_focus: false, show_lines)
+  ui.component("{line.keys_seen} {page_rows}", () => {
+    ui.scroll("board", takes_focus: false, show_lines)
+    if ui.has_changed("laid out", "{ui.visible_items("board")}") {
+      lines_above = (page_rows / rows_with_goal - 1) / 2
+      ui.scroll_by("board", rows_with_goal * (line.row - lines_above))
     }
   })
 }

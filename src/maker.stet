@@ -5,8 +5,9 @@ import ./sheet { Stroke }
 
 pub type Stage = write | record
 
-// `notice` says what just happened, until she next works on the draft.
-pub data Maker { draft: Draft, stage: Stage = :write, notice: Text = "" }
+// `notice` says what just happened, until she next works on the draft. `keys_seen` counts the keys
+// that should bring the current line into view.
+pub data Maker { draft: Draft, stage: Stage = :write, notice: Text = "", keys_seen: Size = 0 }
 
 pub fn Maker.blank() -> Maker { Maker { draft: Draft.blank() } }
 

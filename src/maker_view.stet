@@ -1,7 +1,7 @@
 // What the maker shows, and what each key does there.
 import extra/term_ui as ui
 import extra/tui { Style }
-import ./board_view
+import ./board_view { Chosen }
 import ./keyboard
 import ./maker { Maker, Stage }
 import ./screen_parts { muted, show_keys, show_legend, title_style }
@@ -9,6 +9,7 @@ import ./screen_parts { muted, show_keys, show_legend, title_style }
 pub fn show(edit state: Maker) {
   ui.intercept_keys(event => {
     :key(pressed, mods) = event else return false
+    if pressed is not :page_up | :page_down { state.keys_seen += 1 }
     state.press(keyboard.caret_key(pressed, mods) else return false)
     true
   })
@@ -50,10 +51,11 @@ fn show_heading(state: Maker) {
 
 fn show_draft(state: Maker, columns: Size, rows: Size) {
   made = state.draft
+  chosen = Chosen { row: made.sheet.current, keys_seen: state.keys_seen }
 
   // It's named for the stage, so that one doesn't start where the other was scrolled to.
   ui.component(state.stage.name, () => match state.stage {
-    :write => board_view.show_written(made.sheet.board(), made.goal(), made.sheet.current)
+    :write => board_view.show_written(made.sheet.board(), made.goal(), chosen)
     :record => board_view.show_without_goal(made.outcome)
   })
 

@@ -68,3 +68,15 @@ pub fn Sitting.marked(self) -> List<Size> {
 
   marked
 }
+
+pub fn Sitting.resize(edit self, size: (Int, Int)) {
+  @session.resize(size)
+  @send("")
+}
+
+pub fn Sitting.names_paging(self) -> Bool { @says("Page Up") and @says("Page Down") }
+
+// In a narrow window, the words wrap.
+pub fn Sitting.says_too_small(self) -> Bool {
+  @frame.text().words().list().join("").contains("toosmall")
+}
