@@ -2,8 +2,10 @@
 import extra/term_ui as ui
 import extra/tui { Style }
 import ./board_view { Chosen }
+import ./draft { Draft }
 import ./keyboard
 import ./maker { Maker, Stage }
+import ./puzzle_file
 import ./screen_parts { muted, show_keys, show_legend, title_style }
 
 pub fn show(edit state: Maker) {
@@ -31,6 +33,14 @@ fn handle_shortcuts(edit state: Maker) {
   }
 
   if ui.is_pressed(:char('z'), mods: :ctrl, help: "undo") { state.undo() }
+  if ui.is_pressed(:char('s'), mods: :ctrl, help: "save") { state.notice = save(state.draft) }
+}
+
+// Returns what to tell her.
+fn save(made: Draft) -> Text {
+  shared = made.to_puzzle() catch flaw { return "Not saved: {flaw.message}" }
+  name = puzzle_file.save(shared) catch e { return "Not saved: {e}" }
+  "Saved {name}, par {shared.par()}."
 }
 
 table heading(stage: Stage) -> (Str, Str) {

@@ -1,5 +1,7 @@
 import system { FakeDisk }
+import ./app { App }
 import ./player
+import ./samples { written }
 import ./sitting { Sitting }
 
 with Fs, Disk, FileInfo, FileControl = FakeDisk.new()
@@ -175,4 +177,81 @@ test "in any window, each stage shows every line, or how to reach it, or that it
       expect seen.size == letters.size
     }
   }
+}
+
+// A saved puzzle's lines, its goals and the names of its keys.
+fn saved(name: Str) -> (Text, Text, Text) {
+  opened = puzzle_file.decode(Fs.files[name])
+  goals = opened.goal.map(line => line.map(glyph => "{Char(glyph)}").join(""))
+  names = opened.solution.map(key => player.keycap_for(key).name)
+  (written(opened.start), goals.join("/"), names.join(" "))
+}
+
+test "Ctrl-S in either stage saves a puzzle that a friend can win with her keys" {
+  var she = sleepy_cats(), opened = App.new(1)
+  she.press(each("Ctrl-S", "Ctrl-T Ctrl-S"))
+  expect she.says("Saved carets-1.json, par 2.")
+  expect saved("carets-1.json")
+    == ("|sleepyy cats/|redd foxes", "sleepy cats/red foxes", "Tab Bksp")
+
+  opened.open(puzzle_file.decode(Fs.files["carets-1.json"]))
+  var friend = Sitting.new(opened)
+  friend.press("Tab Bksp")
+  expect friend.says("Solved at par: 100 points")
+}
+
+test "the file's solution is cut short, the draft's isn't, and there has to be something to correct" {
+  var she = Sitting.making()
+  she.press("a b Home Ctrl-T Del → x Bksp Ctrl-S")
+  expect saved("carets-1.json") == ("|ab", "b", "Del")
+  expect she.says("carets-1.json, par 1") and she.heading() == "Record 4 keys"
+  she.press("Ctrl-R → x Bksp Ctrl-S")
+  expect she.says("Not saved: there's nothing to correct") and Fs.files.size == 1
+}
+
+test "a key that would pass a limit does nothing, and the screen names that limit" {
+  var she = Sitting.making()
+  she.send("a".repeat(200))
+  expect not she.says("200")
+  she.press("a")
+  expect she.says("At most 200 characters")
+  expect written(she.app.maker.draft.sheet.board()) == "a".repeat(200) + "|"
+
+  she.press("Ctrl-T x Ctrl-S")
+  expect she.says("Not saved") and she.says("more than 200 characters") and Fs.files.is_empty()
+  she.press("Bksp Bksp Ctrl-S")
+  expect she.says("par 3") and saved("carets-1.json").1 == "a".repeat(199)
+
+  she.send("\x1b[D".repeat(497))
+  expect she.heading() == "Record 500 keys" and not she.says("At most")
+  she.press("←")
+  expect she.heading() == "Record 500 keys" and she.says("At most 500 keys")
+
+  she.press("Ctrl-T" + " Enter".repeat(19))
+  expect not she.says("At most")
+  she.press("Enter")
+  sheet = she.app.maker.draft.sheet
+  expect she.says("At most 20 lines") and sheet.lines.size == 20 and sheet.current == 19
+  expect she.marked() == [she.lines().count("/")]
+}
+
+test "a save that fails says so, and the next takes the first free name" {
+  var she = sleepy_cats()
+  Fs.files["carets-1.json"] = copy "shopping list".bytes
+  room = replace(edit Fs.free_bytes, 0)
+  she.press("Ctrl-S")
+  expect she.says("Not saved")
+  Fs.free_bytes = room
+  she.press("Ctrl-S")
+  expect she.says("carets-2.json") and Fs.files["carets-1.json"] == "shopping list"
+}
+
+test "the maker has no hints and no word filter" {
+  var she = Sitting.making()
+  she.send("craps\x14\x7f")
+  before = she.frame.text()
+  she.send("?")
+  expect she.frame.text() == before
+  she.press("Ctrl-S")
+  expect saved("carets-1.json") == ("craps|", "crap", "Bksp")
 }
