@@ -1,24 +1,33 @@
 // A puzzle that she's making: the lines that she wrote, and the keys that she recorded.
 import ./board { Board, Glyph, Key }
 import ./puzzle { Puzzle, max_keys }
-import ./sheet { Full, Sheet, Stroke }
+import ./sheet { Full, Line, Sheet, Stroke }
+
+// All that she would lose with a draft.
+pub data Work { lines: List<Frozen<Line>>, keys: List<Key> }
 
 // `outcome` is what the keys make of the lines. `earlier` has the sheet as it was before each
-// change, for undo.
+// change, for undo. `kept` is her work when it was last saved, opened or begun.
 pub type Draft {
   pub readonly sheet: Sheet,
   pub readonly keys: List<Key>,
   pub readonly outcome: Board,
   pub readonly earlier: List<Frozen<Sheet>> = [],
+  pub readonly kept: Work,
 }
 
 pub fn Draft.blank() -> Draft { Draft.of(Sheet.blank(), []) }
 
 fn Draft.of(take written: Sheet, take keys: List<Key>) -> Draft {
-  Draft { outcome: written.board().after_all(keys), sheet: written, keys }
+  kept = Work { lines: written.lines, keys }
+  Draft { outcome: written.board().after_all(keys), sheet: written, keys, kept }
 }
 
 pub fn Draft.goal(self) -> List<List<Glyph>> { @outcome.text() }
+
+pub fn Draft.is_unsaved(self) -> Bool { @sheet.lines != @kept.lines or @keys != @kept.keys }
+
+pub fn Draft.mark_saved(edit self) { @kept = Work { lines: @sheet.lines, keys: @keys } }
 
 // A stroke that changes no line, lock or caret leaves nothing to undo.
 pub fn Draft.write(edit self, stroke: Stroke) {

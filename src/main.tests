@@ -95,12 +95,17 @@ test "without a seed, runs don't all deal the same puzzle" {
   expect Fs.files["carets-1.json"] != Fs.files["carets-2.json"]
 }
 
-// Opens a puzzle, presses these keys a second apart, and then quits by Ctrl-C.
-fn play(keys: [Str]) {
-  Env.arguments = [puzzle_file.save(small_puzzle())]
+// Presses these keys a second apart, and then Ctrl-C. Returns the exit code.
+fn run_with(keys: [Str]) -> u8 {
   for at, sent in keys { Stdin.after(1s * (at + 1), sent) }
   Stdin.after(1s * (keys.size + 1), "\x03")
-  expect main() == 130
+  main()
+}
+
+// Opens a puzzle, presses these keys, and then quits by Ctrl-C.
+fn play(keys: [Str]) {
+  Env.arguments = [puzzle_file.save(small_puzzle())]
+  expect run_with(keys) == 130
 }
 
 const leave_screen = "\x1b[?1049l"
@@ -125,6 +130,8 @@ table Step        | sent: Str {
   undo            | "\x1a"
   enter_and_undo  | "\r\x1a"
   escape_and_undo | "\x1b\x1a"
+  make            | "m"
+  switch_stage    | "\x14"
 }
 
 type Steps = List<Step> where it.size <= 6
@@ -134,4 +141,11 @@ test "Ctrl-Z never leaves the screen, wherever she is and in any window" (steps:
   Terminal.rows = 1 + Int(rows) % 30
   play(steps.map(step => step.sent) + ["\x1a"])
   expect times_the_shell_was_shown() == 1
+}
+
+test "with an unsaved draft, it takes two presses of q in a row to quit, and one of Ctrl-C" {
+  run_as_written()
+  Env.arguments = ["--seed", "7"]
+  (last_keys, exit_code) = each(("qq", 0), ("q", 130), ("q7q", 130), ("q\x0cq", 130))
+  expect run_with(["\r\x1b[C", "\x1b", "ma", "\x1b", last_keys]) == exit_code
 }

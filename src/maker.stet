@@ -6,8 +6,15 @@ import ./sheet { Stroke }
 pub type Stage = write | record
 
 // `notice` says what just happened, until she next works on the draft. `keys_seen` counts the keys
-// that should bring the current line into view.
-pub data Maker { draft: Draft, stage: Stage = :write, notice: Text = "", keys_seen: Size = 0 }
+// that should bring the current line into view. `is_warned` is true if her last key would have
+// thrown away an unsaved draft.
+pub data Maker {
+  draft: Draft,
+  stage: Stage = :write,
+  notice: Text = "",
+  keys_seen: Size = 0,
+  is_warned: Bool = false,
+}
 
 pub fn Maker.blank() -> Maker { Maker { draft: Draft.blank() } }
 
@@ -42,4 +49,11 @@ pub fn Maker.clear_keys(edit self) {
 pub fn Maker.switch_stage(edit self) {
   @notice.clear()
   @stage = if @stage is :write { :record } else { :write }
+}
+
+// Returns whether the draft may be thrown away. If it's unsaved, she has to ask twice.
+pub fn Maker.ask_to_discard(edit self) -> Bool {
+  if @is_warned or not @draft.is_unsaved() { return true }
+  @is_warned = true
+  false
 }

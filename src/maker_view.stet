@@ -9,6 +9,7 @@ import ./puzzle_file
 import ./screen_parts { muted, show_keys, show_legend, title_style }
 
 pub fn show(edit state: Maker) {
+  end_warning_unless(edit state, :char('n'), :ctrl)
   ui.intercept_keys(event => {
     :key(pressed, mods) = event else return false
     if pressed is not :page_up | :page_down { state.keys_seen += 1 }
@@ -18,9 +19,20 @@ pub fn show(edit state: Maker) {
 
   show_heading(state)
   ui.with_size((columns, rows) => show_draft(state, columns, rows))
-  ui.label(state.notice, style: Style { color: :yellow })
+  ui.label(
+    if state.is_warned { "Unsaved draft. Press Ctrl-N again to discard it." } else { state.notice },
+    style: Style { color: :yellow },
+  )
   show_legend()
   handle_shortcuts(edit state)
+}
+
+// Any key but this one ends the warning about an unsaved draft. Call it before anything takes keys.
+pub fn end_warning_unless(edit state: Maker, key: tui.Key, mods: tui.Mods) {
+  ui.intercept_keys(event => {
+    if event != :key(key, mods) { state.is_warned = false }
+    false
+  })
 }
 
 fn handle_shortcuts(edit state: Maker) {
@@ -33,13 +45,17 @@ fn handle_shortcuts(edit state: Maker) {
   }
 
   if ui.is_pressed(:char('z'), mods: :ctrl, help: "undo") { state.undo() }
-  if ui.is_pressed(:char('s'), mods: :ctrl, help: "save") { state.notice = save(state.draft) }
+  if ui.is_pressed(:char('s'), mods: :ctrl, help: "save") { state.notice = save(edit state.draft) }
+  if ui.is_pressed(:char('n'), mods: :ctrl, help: "new") and state.ask_to_discard() {
+    state = Maker.blank()
+  }
 }
 
 // Returns what to tell her.
-fn save(made: Draft) -> Text {
+fn save(edit made: Draft) -> Text {
   shared = made.to_puzzle() catch flaw { return "Not saved: {flaw.message}" }
   name = puzzle_file.save(shared) catch e { return "Not saved: {e}" }
+  made.mark_saved()
   "Saved {name}, par {shared.par()}."
 }
 

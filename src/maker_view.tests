@@ -18,9 +18,10 @@ test "the maker starts in Write with one empty line, and each stage names its ke
   var she = Sitting.making()
   expect she.heading() == "Write 0 keys" and she.lines() == "|" and she.marked() == [0]
   expect she.says("↑ ↓ choose it, Enter adds one") and she.says("Backspace Delete erase")
-  expect she.says("ctrl+t stage  ctrl+k lock  ctrl+z undo")
+  expect she.says("ctrl+t stage  ctrl+k lock  ctrl+z undo  ctrl+s save  ctrl+n new  escape menu")
   she.press("Ctrl-T")
-  expect she.heading() == "Record 0 keys" and she.says("ctrl+t stage  ctrl+r wipe  ctrl+z undo")
+  expect she.heading() == "Record 0 keys"
+    and she.says("ctrl+t stage  ctrl+r wipe  ctrl+z undo  ctrl+s save  ctrl+n new  escape menu")
 }
 
 test "the goal follows a lock, and undo in one stage leaves the other alone" {
@@ -240,7 +241,7 @@ test "a save that fails says so, and the next takes the first free name" {
   Fs.files["carets-1.json"] = copy "shopping list".bytes
   room = replace(edit Fs.free_bytes, 0)
   she.press("Ctrl-S")
-  expect she.says("Not saved")
+  expect she.says("Not saved") and is_warned_by_q(she)
   Fs.free_bytes = room
   she.press("Ctrl-S")
   expect she.says("carets-2.json") and Fs.files["carets-1.json"] == "shopping list"
@@ -254,4 +255,96 @@ test "the maker has no hints and no word filter" {
   expect she.frame.text() == before
   she.press("Ctrl-S")
   expect saved("carets-1.json") == ("craps|", "crap", "Bksp")
+}
+
+// Whether q in the menu would only warn her. It leaves her own screen as it is.
+fn is_warned_by_q(she: Sitting) -> Bool {
+  var twin = Sitting.new(she.app)
+  twin.press("Esc q")
+  expect twin.says("Unsaved draft") != twin.session.has_quit()
+  twin.says("Unsaved draft")
+}
+
+test "a draft is unsaved just while its lines, locks, carets or keys differ from the last save" {
+  var she = Sitting.making()
+  she.press("a b Enter c Ctrl-T Bksp ← Ctrl-T Ctrl-S")
+  (names, is_unsaved) = each(
+    ("", false),
+    ("x", true),
+    ("Enter", true),
+    ("Ctrl-K", true),
+    ("←", true),
+    ("Ctrl-Z", true),
+    ("Ctrl-T →", true),
+    ("Ctrl-T Ctrl-Z", true),
+    ("Ctrl-T Ctrl-Z →", true),
+    ("Ctrl-T Ctrl-R Ctrl-S", true),
+    ("↑ Ctrl-T", false),
+    ("x Bksp", false),
+    ("x Ctrl-Z", false),
+    ("Ctrl-T Ctrl-R Bksp ←", false),
+    ("x Ctrl-S", false),
+    ("x Ctrl-S Ctrl-Z", true),
+  )
+
+  she.press(names)
+  expect is_warned_by_q(she) == is_unsaved
+}
+
+test "Ctrl-N starts a blank draft, in Write and with nothing to undo" {
+  var she = sleepy_cats()
+  she.press(each("Ctrl-N Ctrl-N", "Ctrl-S Ctrl-N"))
+  blank = Sitting.making().frame.text()
+  expect she.frame.text() == blank and not is_warned_by_q(she)
+  she.press("Ctrl-Z")
+  expect she.frame.text() == blank
+}
+
+test "a warning is ended by any other key, even one that does nothing" {
+  between = each("7", "\x1b[6~", "\x1bOP", "\x1b[A", "\x1a", "\x0b", "Q", "\x1b[200~q\x1b[201~")
+  for (way_there, asking) in [("", "Ctrl-N"), ("Esc", "q")] {
+    var she = sleepy_cats()
+    she.press("{way_there} {asking}")
+    expect she.says("Unsaved draft. Press {asking} again")
+    she.send(between)
+    expect not she.says("Unsaved")
+    she.press(asking)
+    expect she.says("Unsaved draft") and not she.session.has_quit()
+    expect she.app.maker.draft.sheet.lines.size == 2
+  }
+}
+
+test "one warning doesn't stand for the other" {
+  var she = sleepy_cats()
+  she.press("Ctrl-N Esc q")
+  expect she.says("Press q again") and not she.session.has_quit()
+  she.press("m Ctrl-N")
+  expect she.says("Press Ctrl-N again") and she.heading() == "Record 2 keys"
+}
+
+test "a click or a resize isn't a key, so the warning stands" {
+  var she = sleepy_cats()
+  she.press("Esc q")
+  she.send("\x1b[<0;3;2M\x1b[<0;3;2m")
+  she.resize((60, 20))
+  she.press("q")
+  expect she.session.has_quit()
+}
+
+test "the puzzle in play and the draft each wait while she's with the other" {
+  var she = Sitting.new(App.new(7))
+  she.press("Enter →")
+  playing = she.frame.text()
+  she.press("Esc m a Esc Esc")
+  expect she.frame.text() == playing and she.says("1 key,")
+  she.press("Esc q")
+  expect she.says("Unsaved draft") and not she.session.has_quit()
+  she.press("m")
+  expect she.lines() == "a|"
+  she.press("Ctrl-N")
+  expect she.says("Unsaved draft") and she.lines() == "a|"
+  she.press("b Ctrl-N")
+  expect she.says("Unsaved draft") and she.lines() == "ab|"
+  she.press("Esc q q")
+  expect she.session.has_quit()
 }

@@ -36,6 +36,7 @@ pub fn show(edit state: App) {
 }
 
 fn show_menu(edit state: App) {
+  maker_view.end_warning_unless(edit state.maker, :char('q'), :plain)
   ui.with_size((columns, rows) => ui.column(height: :fill, gap: 1, padding: (0, 1), () => {
     ui.label("C A R┃E T S   I┃N   L O C K┃S T E P", style: title_style)
     ui.text(
@@ -62,13 +63,17 @@ fn show_menu(edit state: App) {
     }
   }))
 
+  if state.maker.is_warned {
+    ui.label("Unsaved draft. Press q again to quit.", style: Style { color: :yellow })
+  }
+
   if ui.is_pressed(:enter, help: "play") { state.deal() }
   if state.round is not none and ui.is_pressed(:escape, help: "back to the puzzle") {
     state.close_menu()
   }
 
   if ui.is_pressed(:char('m'), help: "make") { state.screen = :maker }
-  if ui.is_pressed(:char('q'), help: "quit") { ui.quit() }
+  if ui.is_pressed(:char('q'), help: "quit") and state.maker.ask_to_discard() { ui.quit() }
 
   // She's used to it as undo, and it would suspend the program if nothing took it.
   _ = ui.is_pressed(:char('z'), mods: :ctrl)
