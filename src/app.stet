@@ -1,6 +1,7 @@
 // What the player is doing, and what she can do next. This module knows nothing about the screen.
 import random { Rng }
 import ./board { Key }
+import ./draft { Draft }
 import ./game { Game }
 import ./generator
 import ./levels { Level }
@@ -34,6 +35,11 @@ pub fn App.open(edit self, take shared: Puzzle) {
 
   @round = Round { game: Game.new(shared), level: none }
   @screen = :round
+}
+
+pub fn App.open_as_draft(edit self, opened: Puzzle) {
+  @maker = Maker { draft: Draft.open(opened) }
+  @screen = :maker
 }
 
 // Starts a new puzzle of the selected level.

@@ -18,6 +18,8 @@ pub type Draft {
 
 pub fn Draft.blank() -> Draft { Draft.of(Sheet.blank(), []) }
 
+pub fn Draft.open(opened: Puzzle) -> Draft { Draft.of(Sheet.of(opened), opened.solution) }
+
 fn Draft.of(take written: Sheet, take keys: List<Key>) -> Draft {
   kept = Work { lines: written.lines, keys }
   Draft { outcome: written.board().after_all(keys), sheet: written, keys, kept }

@@ -1,4 +1,4 @@
-// carets [FILE]
+// carets [[--edit] FILE]
 //
 // Runs the game on the terminal until the player quits.
 import cli
@@ -12,11 +12,12 @@ import ./view
 
 // A puzzle in which several carets obey the same keys.
 data Options {
-  file: cli.File?,  // a puzzle that a friend saved
-  seed: Int?,       // deal the same puzzles each time
-}
+  file: cli.File?,   // a puzzle that a friend saved
+  is_editing: Bool,  // open FILE in the maker
+  seed: Int?,        // deal the same puzzles each time
+} where file is not none or not is_editing, "--edit needs a FILE"
 
-Options is cli.Cli { file as "FILE" }
+Options is cli.Cli { file as "FILE", is_editing as "--edit" }
 
 // No code in the program can replace or remove a file.
 claim never uses files except [io.read, io.save_new]
@@ -60,13 +61,15 @@ fn main() -> u8 {
   options = cli.read<Options>("carets") catch e { return cli.report(e) }
   var app = App.new(options.seed else Random.below(Int.max_value()))
   if options.file is some(file) {
-    app.open(puzzle_file.decode(puzzle_file.read(file.path())) catch e {
+    opened = puzzle_file.decode(puzzle_file.read(file.path())) catch e {
       return match e {
         io.Error(problem) => io.report(1, "carets: can't read the puzzle: {problem}")
         puzzle_file.Invalid(problem) =>
           io.report(1, "carets: can't play that file: {problem.reason}")
       }
-    })
+    }
+
+    if options.is_editing { app.open_as_draft(opened) } else { app.open(opened) }
   }
 
   ending = run_on_screen(edit app) catch e {

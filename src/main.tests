@@ -3,6 +3,7 @@ import sockets { FakeSignals }
 import system { FakeDisk, FakeEnv, FakeLog, FakeStdin, FakeStdout }
 import unix { FakeTerminal }
 import extra/tui
+import ./player
 import ./samples { small_puzzle }
 
 with Env = FakeEnv.new(),
@@ -112,13 +113,17 @@ const leave_screen = "\x1b[?1049l"
 
 fn times_the_shell_was_shown() -> Int { Stdout.out.utf8_lossy().count(leave_screen) }
 
+fn last_screen() -> tui.Frame {
+  var screen = tui.Pane.new(80, 24, 0)
+  _ = screen.push(Stdout.out.cut_bytes(leave_screen).0)
+  screen.frame(0)
+}
+
 test "Ctrl-Z in the menu neither leaves the screen nor undoes a key" {
   run_as_written()
   play(["\x1b[C", "\x1b", "\x1a", "\x1b"])
   expect times_the_shell_was_shown() == 1
-  var screen = tui.Pane.new(80, 24, 0)
-  _ = screen.push(Stdout.out.cut_bytes(leave_screen).0)
-  expect screen.frame(0).text().contains("1 key, par 2")
+  expect last_screen().text().contains("1 key, par 2")
 }
 
 // The ways from one screen to another.
@@ -148,4 +153,53 @@ test "with an unsaved draft, it takes two presses of q in a row to quit, and one
   Env.arguments = ["--seed", "7"]
   (last_keys, exit_code) = each(("qq", 0), ("q", 130), ("q7q", 130), ("q\x0cq", 130))
   expect run_with(["\r\x1b[C", "\x1b", "ma", "\x1b", last_keys]) == exit_code
+}
+
+// Makes README.md's puzzle, and saves it as carets-1.json.
+fn make_sleepy_cats() {
+  keys = "msleepyy cats\x1b[H\rredd foxes\x1b[H\x14\t\x7f\x13"
+  expect run_with([keys]) == 130 and last_screen().text().contains("carets-1.json, par 2")
+  Stdout.out.clear()
+  Env.arguments = ["--edit", "carets-1.json"]
+}
+
+test "--edit opens a puzzle in Write, on its first line, with its keys and nothing to undo" {
+  run_as_written()
+  make_sleepy_cats()
+  expect run_with([each("", "\x1a")]) == 130 and times_the_shell_was_shown() == 1
+  frame = last_screen()
+  expect frame.text().trim().starts_with("Write")
+    and player.listed(frame, "keys") == ["Tab", "Bksp"]
+  expect frame.text().contains(">     ┃s l e") and frame.text().contains("2 keys")
+  expect player.marked_rows(frame, 1, _ => false) == "|sleepyy cats/|redd foxes"
+  expect player.marked_rows(frame, 0, _ => false) == "sleepy cats/red foxes"
+}
+
+test "a draft that was opened is saved as the same puzzle in a new file, and isn't unsaved" {
+  run_as_written()
+  make_sleepy_cats()
+  first = copy Fs.files["carets-1.json"]
+  is_saved = each(true, false)
+  expect run_with(["\x1a", if is_saved { "\x13" } else { "" }, "\x1b", "q"]) == 0
+  expect Fs.files["carets-1.json"] == first
+  expect Fs.files.get("carets-2.json") == if is_saved { some(first) } else { none }
+}
+
+test "--edit refuses the files that playing does, in the same words" {
+  run_as_written()
+  contents = puzzle_file.encode(small_puzzle())
+  Fs.files["padded.json"] = contents.pad_end(65_537).into_bytes()
+  Fs.files["wrong.json"] = contents.replace("red foxes", "red boxes").into_bytes()
+  name = each("gone.json", "padded.json", "wrong.json")
+  Env.arguments = [name]
+  expect main() == 1
+  Env.arguments = ["--edit", name]
+  expect main() == 1 and Stdout.out.is_empty()
+  expect Log.lines.size == 2 and Log.lines[0] == Log.lines[1]
+}
+
+test "--edit without a file is a usage error" {
+  run_as_written()
+  Env.arguments = ["--edit"]
+  expect main() == 2 and Stdout.out.is_empty()
 }

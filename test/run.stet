@@ -1,13 +1,12 @@
 // Types into the built program, PROGRAM, on a terminal of its own, and checks what it draws.
 //
-// One run saves a puzzle of the largest level, and a second opens it. Others are given the worst
-// files that a friend could send.
+// One run saves a puzzle of the largest level, a second opens it, and a third makes one of its
+// own. Others are given the worst files that a friend could send.
 import codec
 import exec
 import file_details
 import io
 import net
-import settings
 import tasks
 import extra/tui
 
@@ -63,10 +62,10 @@ fn expect_refusal(command: exec.Command, reason: Str) {
 }
 
 fn main() {
-  program = settings.program("PROGRAM") else panic("PROGRAM isn't set")
+  program = Env.get("PROGRAM") else panic("PROGRAM isn't set")
 
   // A terminal would take Ctrl-Z to suspend and Ctrl-S to pause, unless the game claims them.
-  :started(player) = exec.start(program, options()) else panic("it didn't start")
+  :started(player) = exec.start("{program}", options()) else panic("it didn't start")
   play(player, [
     ("", "Word jumps"),
     ("\x1b[F\r", "5 carets   0 keys"),
@@ -78,6 +77,16 @@ fn main() {
   :started(friend) = exec.start("{program} carets-1.json", options()) else panic("it didn't start")
   play(friend, [("", "A friend's puzzle"), ("x".repeat(500), "500 keys"), ("\x1a", "499 keys")])
 
+  :started(maker) =
+    exec.start("{program} --edit carets-1.json", options()) else panic("it didn't start")
+
+  play(maker, [
+    ("", "Write"),
+    ("\x0e", "0 keys"),
+    ("sleepyy cats\x1b[H\rredd foxes\x0b\x1b[H\x14", "Record"),
+    ("\t\x7fx\x1a\x13", "carets-2.json, par 2"),
+  ])
+
   io.save("slowest.json", slowest_file())
   began = Clock.monotonic()
   :started(slowest) = exec.start("{program} slowest.json", options()) else panic("it didn't start")
@@ -85,6 +94,7 @@ fn main() {
   if Clock.monotonic() - began > 1s { panic("the slowest file took over a second") }
 
   expect_refusal("{program} /dev/zero", "more than 65,536 bytes")
+  expect_refusal("{program} --edit /dev/zero", "more than 65,536 bytes")
 
   // An archive can hold a named pipe, to which nothing will ever write.
   file_details.make_pipe("pipe.json", 0x180)
