@@ -38,6 +38,8 @@ pub fn App.open(edit self, take shared: Puzzle) {
 }
 
 pub fn App.open_as_draft(edit self, opened: Puzzle) {
+  claim @screen is :maker and @maker.stage is :write and draft.is_opened(opened, @maker.draft)
+
   @maker = Maker { draft: Draft.open(opened) }
   @screen = :maker
 }

@@ -7,6 +7,7 @@ import screen_io { ScreenIo }
 import terminal
 import extra/term_ui as ui
 import ./app { App }
+import ./draft
 import ./puzzle_file
 import ./view
 
@@ -47,14 +48,20 @@ fn main() -> u8 {
     any io.read(_, _) returned contents { puzzle_file.decode(contents) == shared }
   }
 
-  // The screen then opens on that puzzle, with no keys or hints.
+  // The screen then opens on that puzzle, with no keys or hints, or with --edit as the draft.
   claim before run_on_screen(shown) {
     every io.read(_, _) returned contents {
-      shown.screen is :round
-        and shown.round is some(round)
-        and round.game.puzzle == puzzle_file.decode(contents)
-        and round.game.keys.is_empty()
-        and round.game.hints == 0
+      if any cli.read<Options>(_, _, _, _, _) returned asked { asked.is_editing } {
+        shown.screen is :maker
+          and shown.maker.stage is :write
+          and draft.is_opened(puzzle_file.decode(contents), shown.maker.draft)
+      } else {
+        shown.screen is :round
+          and shown.round is some(round)
+          and round.game.puzzle == puzzle_file.decode(contents)
+          and round.game.keys.is_empty()
+          and round.game.hints == 0
+      }
     }
   }
 
