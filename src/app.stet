@@ -120,3 +120,15 @@ pub fn solution_wins(recorded: Puzzle) -> Bool {
 
   round.game.keys == recorded.solution and round.game.points() == 100
 }
+
+// A friend who starts from a draft's lines and presses its keys has just the lines, locks and
+// carets that Record shows.
+pub proof fn friend_sees_what_was_recorded(made: Draft, friend: Game) {
+  require friend.puzzle.start == made.sheet.board(), friend.keys == made.keys
+  require board.can_be_played(friend.puzzle.start, friend.keys)
+  require board.can_be_played(made.sheet.board(), made.keys)
+
+  claim friend.board == made.outcome
+
+  board.order_is_always_ignored(friend.puzzle.start, made.sheet.board(), made.keys)
+}

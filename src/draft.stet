@@ -50,9 +50,7 @@ pub fn Draft.mark_saved(edit self) {
 // A stroke that changes no line, lock or caret leaves nothing to undo.
 pub fn Draft.write(edit self, stroke: Stroke) {
   claim fails == is_refused(old @sheet, stroke)
-  claim if fails { identical(self, old self) } else { is_written(old @sheet, stroke, @sheet) }
-  claim @keys == old @keys and @kept == old @kept
-  claim if @sheet.lines == (old @sheet).lines { @earlier == old @earlier }
+  claim is_write(old self, stroke, self)
 
   next = @sheet.after(stroke)
   if next.lines != @sheet.lines {
@@ -64,12 +62,7 @@ pub fn Draft.write(edit self, stroke: Stroke) {
 }
 
 pub fn Draft.undo_writing(edit self) {
-  claim @keys == old @keys and @kept == old @kept
-  claim if (old @earlier).last() is some(before) {
-    @sheet == before.value and @earlier == (old @earlier)[..(old @earlier).size - 1]
-  } else {
-    identical(self, old self)
-  }
+  claim is_undo_writing(old self, self)
 
   before = @earlier.pop() else return
   @sheet = before.value
@@ -78,8 +71,7 @@ pub fn Draft.undo_writing(edit self) {
 
 pub fn Draft.record(edit self, key: Key) {
   claim fails == ((old @keys).size == 500)
-  claim @keys == if fails { old @keys } else { old @keys + [key] }
-  claim keeps_writing(old self, self) and @kept == old @kept
+  claim is_record(old self, key, self)
 
   if @keys.size == max_keys { fail Full.of_keys }
   @outcome = @outcome.after(key)
@@ -87,14 +79,13 @@ pub fn Draft.record(edit self, key: Key) {
 }
 
 pub fn Draft.undo_key(edit self) {
-  claim @keys == (old @keys)[..max((old @keys).size - 1, 0)]
-  claim keeps_writing(old self, self) and @kept == old @kept
+  claim is_undo_key(old self, self)
 
   if @keys.pop() is not none { @outcome = @sheet.board().after_all(@keys) }
 }
 
 pub fn Draft.clear_keys(edit self) {
-  claim @keys.is_empty() and keeps_writing(old self, self) and @kept == old @kept
+  claim is_clear_keys(old self, self)
 
   @keys.clear()
   @outcome = @sheet.board()
@@ -133,7 +124,47 @@ pub spec fn is_opened(opened: Puzzle, made: Draft) -> Bool {
     and not made.is_unsaved()
 }
 
-spec fn keeps_writing(before: Draft, after: Draft) -> Bool {
+// What each action does to a draft. Code that passes one on makes the same claim.
+pub spec fn is_write(before: Draft, stroke: Stroke, after: Draft) -> Bool {
+  if is_refused(before.sheet, stroke) { return identical(after, before) }
+  is_written(before.sheet, stroke, after.sheet)
+    and after.keys == before.keys
+    and after.kept == before.kept
+    and if after.sheet.lines == before.sheet.lines {
+      after.earlier == before.earlier
+    } else {
+      is_one_change_on(before, after)
+    }
+}
+
+pub spec fn is_undo_writing(before: Draft, after: Draft) -> Bool {
+  if before.earlier.is_empty() { return identical(after, before) }
+  is_one_change_on(after, before) and after.keys == before.keys and after.kept == before.kept
+}
+
+pub spec fn is_record(before: Draft, key: Key, after: Draft) -> Bool {
+  if before.keys.size == 500 { return identical(after, before) }
+  after.keys == before.keys + [key] and keeps_writing(before, after) and after.kept == before.kept
+}
+
+pub spec fn is_undo_key(before: Draft, after: Draft) -> Bool {
+  after.keys == before.keys[..max(before.keys.size - 1, 0)]
+    and keeps_writing(before, after)
+    and after.kept == before.kept
+}
+
+pub spec fn is_clear_keys(before: Draft, after: Draft) -> Bool {
+  after.keys.is_empty() and keeps_writing(before, after) and after.kept == before.kept
+}
+
+// Whether the later draft's undo history is the first one's, and then the first one's sheet.
+spec fn is_one_change_on(first: Draft, later: Draft) -> Bool {
+  later.earlier.last() is some(latest)
+    and latest.value == first.sheet
+    and later.earlier[..later.earlier.size - 1] == first.earlier
+}
+
+pub spec fn keeps_writing(before: Draft, after: Draft) -> Bool {
   after.sheet == before.sheet and after.earlier == before.earlier
 }
 

@@ -19,6 +19,8 @@ pub data Maker {
 pub fn Maker.blank() -> Maker { Maker { draft: Draft.blank() } }
 
 pub fn Maker.press(edit self, key: Key) {
+  claim is_press(old self, key, self)
+
   match @stage {
     :write => @write(:key(key))
     :record => {
@@ -29,11 +31,18 @@ pub fn Maker.press(edit self, key: Key) {
 }
 
 pub fn Maker.write(edit self, stroke: Stroke) {
+  claim draft.is_write(old @draft, stroke, @draft) and @stage == old @stage
+
   @notice.clear()
   @draft.write(stroke) catch full { @notice = full.message }
 }
 
 pub fn Maker.undo(edit self) {
+  claim match old @stage {
+    :write => draft.is_undo_writing(old @draft, @draft)
+    :record => draft.is_undo_key(old @draft, @draft)
+  }
+
   @notice.clear()
   match @stage {
     :write => @draft.undo_writing()
@@ -42,11 +51,15 @@ pub fn Maker.undo(edit self) {
 }
 
 pub fn Maker.clear_keys(edit self) {
+  claim draft.is_clear_keys(old @draft, @draft)
+
   @notice.clear()
   @draft.clear_keys()
 }
 
 pub fn Maker.switch_stage(edit self) {
+  claim identical(@draft, old @draft) and @stage != old @stage
+
   @notice.clear()
   @stage = if @stage is :write { :record } else { :write }
 }
@@ -56,4 +69,11 @@ pub fn Maker.ask_to_discard(edit self) -> Bool {
   if @is_warned or not @draft.is_unsaved() { return true }
   @is_warned = true
   false
+}
+
+pub spec fn is_press(before: Maker, key: Key, after: Maker) -> Bool {
+  after.stage == before.stage and match before.stage {
+    :write => draft.is_write(before.draft, :key(key), after.draft)
+    :record => draft.is_record(before.draft, key, after.draft)
+  }
 }

@@ -11,6 +11,13 @@ import ./screen_parts { muted, show_keys, show_legend, title_style }
 pub fn show(edit state: Maker) {
   end_warning_unless(edit state, :char('n'), :ctrl)
   ui.intercept_keys(event => {
+    // A move or an edit is acted on once, and no other event changes the draft here.
+    claim if event is :key(pressed, mods) and keyboard.caret_key(pressed, mods) is some(key) {
+      result and maker.is_press(old state, key, state)
+    } else {
+      not result and identical(state.draft, old state.draft)
+    }
+
     :key(pressed, mods) = event else return false
     if pressed is not :page_up | :page_down { state.keys_seen += 1 }
     state.press(keyboard.caret_key(pressed, mods) else return false)
@@ -53,6 +60,18 @@ fn handle_shortcuts(edit state: Maker) {
 
 // Returns what to tell her.
 fn save(edit made: Draft) -> Text {
+  // What's saved is what Write shows, and saving changes none of her work.
+  claim before puzzle_file.save(shared) {
+    identical(shared.start, (old made).sheet.board())
+      and shared.goal == (old made).goal()
+      and shared.solution.is_prefix_of((old made).keys)
+  }
+
+  claim draft.keeps_writing(old made, made) and made.keys == (old made).keys
+  claim Draft.to_puzzle called
+  claim puzzle_file.save.calls.size == if Draft.to_puzzle returned _ { 1 } else { 0 }
+  claim if puzzle_file.save returned _ { not made.is_unsaved() } else { identical(made, old made) }
+
   shared = made.to_puzzle() catch flaw { return "Not saved: {flaw.message}" }
   name = puzzle_file.save(shared) catch e { return "Not saved: {e}" }
   made.mark_saved()

@@ -17,6 +17,13 @@ import ./small_window
 const least_menu_rows = 7
 
 pub fn show(edit state: App) {
+  // The draft and the puzzle in play never affect each other.
+  claim if (old state).screen is :maker {
+    identical(state.round, (old state).round)
+  } else {
+    identical(state.maker.draft, (old state).maker.draft)
+  }
+
   ui.column(height: :fill, padding: (2, 0), () => {
     match state.screen {
       :menu => show_menu(edit state)
