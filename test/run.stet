@@ -93,6 +93,25 @@ fn main() {
   play(slowest, [("", "20 carets   0 keys, par 500")])
   if Clock.monotonic() - began > 1s { panic("the slowest file took over a second") }
 
+  editing_began = Clock.monotonic()
+  :started(editor) =
+    exec.start("{program} --edit slowest.json", options()) else panic("it didn't start")
+  play(editor, [("", "500 keys")])
+  if Clock.monotonic() - editing_began > 1s { panic("the slowest file took over a second to edit") }
+
+  // Each limit is met, and then the keys type 481 letters at each of 20 carets on one line.
+  :started(largest) =
+    exec.start("{program} --edit slowest.json", options()) else panic("it didn't start")
+  play(largest, [
+    ("", "500 keys"),
+    ("x", "200 characters"),
+    ("\r", "20 lines"),
+    ("\x14x", "At most 500 keys"),
+    ("\x12\x14" + List.filled_by(20, row => "\x1b[C".repeat(row) + "\x1b[B").join(""), "0 keys"),
+    ("\x14" + "\x1b[A".repeat(19) + "c".repeat(481) + "\x14\x13", "more than 200 characters"),
+    ("\x14\x12\x1b[3~\x13", "carets-3.json, par 1"),
+  ])
+
   expect_refusal("{program} /dev/zero", "more than 65,536 bytes")
   expect_refusal("{program} --edit /dev/zero", "more than 65,536 bytes")
 
