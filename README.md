@@ -13,9 +13,10 @@ Here Tab takes each caret to the end of its own word, and one Backspace mends bo
 ## Running it
 
     stet build
-    tmp/main                  # choose one of seven levels, each with endless puzzles
-    tmp/main --seed 7         # deal the same puzzles each time
-    tmp/main carets-1.json    # play a puzzle that was saved with Ctrl-S
+    tmp/main                         # choose one of seven levels, each with endless puzzles
+    tmp/main --seed 7                # deal the same puzzles each time
+    tmp/main carets-1.json           # play a puzzle that was saved with Ctrl-S
+    tmp/main --edit carets-1.json    # open it in the maker
 
 Install it as `carets`. Every level fits in 80 by 24. In a shorter window, Page Up and Page Down scroll, and in a narrower one, a long line slides to follow its leftmost caret. If there's no room for a line and its goal, the screen says so.
 
@@ -38,6 +39,29 @@ Red letters have to go, and the green ones in a goal have to be typed. Locked le
 
 The game keeps a list of common English slurs and obscenities, in src/rude_words.stet, and builds no puzzle that has one as a whole word. It's only a list, so a rude word that isn't on it can still turn up. What you type, and a friend's file, aren't filtered.
 
+## Making a puzzle
+Press `m` in the menu. You write the lines and record some keys, and the goal is always what those keys make of those lines. To make the puzzle above:
+
+1. Type `sleepyy cats` and press Home, since each caret starts the puzzle where you leave it.
+2. Press Enter, type `redd foxes` and press Home.
+3. Press Ctrl-T to go from Write to Record, and then Tab and Backspace.
+4. Press Ctrl-S. The screen names the file, and its par of 2.
+
+| Keys | In Write | In Record |
+|-|-|-|
+| ↑ ↓ | Choose the current line, which is marked with `>` | Go to every caret, and are recorded |
+| Other moves and edits | Go only to the current line. Backspace removes an empty one, unless it's the only one | Go to every caret, and are recorded |
+| Enter | Adds an empty line below | |
+| Ctrl-K | Locks or unlocks the character before the caret | |
+| Ctrl-Z | Takes back the last change to a line, lock or caret | Takes back the last key |
+| Ctrl-R | | Takes back all the keys |
+
+Your keys stay while you write, and the goal follows each change, so you can work towards real words. A draft may have 20 lines of 200 characters, and 500 keys.
+
+Ctrl-S saves your keys as the solution, up to where the text first matches the goal. It saves nothing if there's nothing to correct, or a goal line has over 200 characters. It never replaces a file, even the one that `--edit` opened.
+
+Esc opens the menu, and `m` comes back. Ctrl-N starts a blank draft. If yours is unsaved, Ctrl-N, or `q` in the menu, warns you and has to be pressed again. Ctrl-C quits at once, and a draft isn't kept between runs.
+
 ## What's proved
 How a key gets from the terminal to the game's screen, and what that draws, is only tested. The proofs cover calls that return, and say nothing of running out of memory.
 
@@ -50,9 +74,17 @@ How a key gets from the terminal to the game's screen, and what that draws, is o
 - A game has a score just when its text matches the goal, and the score follows the formula above. On one puzzle, fewer keys and hints never score less, and more points never earn fewer stars. With no hints, it takes par or better to score 100.
 - Pressing a puzzle's recorded keys from its start, with no hints, wins with the last of them, for exactly 100 points.
 - No line of a built puzzle has a listed word as a whole word, at its start or after any key of its recorded solution.
-- A save writes the puzzle as it began, with her solution just if it beats par. Once they're read, those bytes are always accepted, and open as the same lines, locks, carets, goal and solution. The screen opens on the puzzle that was read from the file, with no keys or hints.
+- A save in play writes the puzzle as it began, with her solution just if it beats par. Once they're read, those bytes are always accepted, and open as the same lines, locks, carets, goal and solution. The screen opens on the puzzle that was read from the file, with no keys or hints. With `--edit`, it opens in Write on the first line, with that puzzle's lines, locks, carets and keys, and nothing to undo or save.
 - A file that's accepted has exactly one `|` in each line and only lower-case letters and spaces in its goal, and no letter, lock, caret or key in it is dropped. It's within the limits above.
 - The program's only calls on files are the one that reads a file and the one that makes a new file. That second call, from Stet's library, is trusted not to replace one.
+
+In the maker:
+- A draft's goal is always what its recorded keys make of its lines.
+- Each move, edit, new line and lock does what the maker's table says. In Write, a move or an edit does to the current line just what it would in play, and leaves the other lines and the keys alone. Only a 21st line, a 201st character or a 501st key is refused, and that leaves the draft as it was.
+- A friend who starts from the draft's lines and presses its keys has the same lines, locks and carets as Record.
+- Undo in Write restores the exact lines, locks, carets and current line from before the last change, and leaves the keys alone. In Record, undo takes back one key and Ctrl-R all of them, and they leave the lines and their undo alone.
+- A draft becomes a puzzle just when there's something to correct and no goal line is too long. The file then opens with the draft's lines, locks, carets and goal, and its keys up to where the text first matches. Saving changes none of her work, and a save that fails doesn't count as one.
+- Nothing on the maker's screen changes the puzzle in play, and nothing on another screen changes the draft.
 
 ## What's checked as it runs
 Whenever a puzzle is built or opened, it's checked that its lines and keys are within the limits, that each line starts with one caret, that there's something to correct, and that the recorded solution reaches the goal with its last key and no sooner. It's proved that no puzzle gets past that check, and that it refuses no sound puzzle. Each built puzzle is also checked for listed words, and another is built if it has one.
@@ -64,9 +96,11 @@ Whenever a puzzle is built or opened, it's checked that its lines and keys are w
 - The rest of the menu, going on to the next level, and the points that each star takes.
 - That the generator finds a puzzle, with real words, its level's twists and no shortcut.
 - That Ctrl-S saves and names the right file, and that a save survives a power cut whole or not at all.
+- The maker's shortcuts, its notices, what it draws and that the current line comes into view. Its screen and files are compared with a plain model, and a friend plays each file back.
+- When a draft counts as unsaved, the warnings, and Ctrl-N.
 - That the largest puzzle's file is under 65,536 bytes, so that it can be read.
 - That a file opens or is refused within a second. That's timed on a file that's at every limit, on /dev/zero and on a pipe.
 - That each key keeps its code in a file, so that files from earlier versions still open.
 
 ## The code
-src/board.stet has the rules for one key, src/game.stet has undo and scoring, and src/generator.stet and src/spelling.stet build puzzles. src/notation.stet and src/puzzle_file.stet write and read them. src/view.stet is the screen. NOTES.md has the smaller rules.
+src/board.stet has the rules for one key, src/game.stet has undo and scoring, and src/generator.stet and src/spelling.stet build puzzles. src/notation.stet and src/puzzle_file.stet write and read them. src/sheet.stet has the rules for writing lines, src/draft.stet adds recorded keys and undo, and src/maker.stet has the stages. src/view.stet and src/maker_view.stet are the screen. NOTES.md has the smaller rules.
