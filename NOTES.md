@@ -48,5 +48,5 @@ None.
 - Ctrl-R does nothing in Write. Enter and Ctrl-K do nothing in Record, and aren't recorded.
 - A draft's saved solution is its keys, cut off where the text first matches the goal. The draft keeps them all, and isn't unsaved because of those that were cut. A save that's refused or fails leaves it as unsaved as it was.
 - A draft is unsaved if its lines, locks, carets or keys differ from when it was last saved, opened or begun. So undoing back to that makes it saved again, and the stage and the current line don't count.
-- Any other key or a paste ends the warning about an unsaved draft, even a key that does nothing. The mouse and a resize don't.
+- Any other key or a paste ends the warning about an unsaved draft, even a key that does nothing. The mouse and a resize don't, and nor does a code that isn't known as a key, such as the keypad's middle one.
 - Esc in the menu goes back to the puzzle in play, if there is one, even if she came from the maker. `m` goes back to the stage that she left.
