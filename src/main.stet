@@ -16,7 +16,7 @@ data Options {
   file: cli.File?,   // a puzzle that a friend saved
   is_editing: Bool,  // open FILE in the maker
   seed: Int?,        // deal the same puzzles each time
-} where file is not none or not is_editing, "--edit needs a FILE"
+}
 
 Options is cli.Cli { file as "FILE", is_editing as "--edit" }
 
@@ -77,6 +77,8 @@ fn main() -> u8 {
     }
 
     if options.is_editing { app.open_as_draft(opened) } else { app.open(opened) }
+  } else if options.is_editing {
+    return cli.report(cli.invalid("carets", "--edit needs a FILE"))
   }
 
   ending = run_on_screen(edit app) catch e {
