@@ -197,6 +197,7 @@ fn Board.edited_line(self, row: Size, change: Edit) -> (List<Letter>, List<Size>
   claim is_edited(self, change, row, result.0, result.1)
 
   line = @lines[row]
+  is_target = @targets(row, change)
   var letters = List<Letter>(), columns = List<Size>()
   for column in 0..line.size + 1 {
     invariant letters
@@ -215,8 +216,7 @@ fn Board.edited_line(self, row: Size, change: Edit) -> (List<Letter>, List<Size>
 
     if change is :insert(glyph) and @has_caret(row, column) { letters.push(Letter { glyph }) }
     columns.push(letters.size)
-    if line.get(column) is some(letter)
-        and (letter.is_locked or not @is_aimed_at(row, column, change)) {
+    if line.get(column) is some(letter) and (letter.is_locked or not is_target[column]) {
       letters.push(letter)
     }
   }
@@ -224,13 +224,27 @@ fn Board.edited_line(self, row: Size, change: Edit) -> (List<Letter>, List<Size>
   (letters, columns)
 }
 
-// Whether a caret is trying to delete the letter in this column.
-pub fn Board.is_aimed_at(self, row: Size, column: Size, change: Edit) -> Bool {
-  require row < @lines.size and column < @lines[row].size
+// For each letter of this line, whether a caret is trying to delete it.
+pub fn Board.targets(self, row: Size, change: Edit) -> List<Bool> {
+  require row < @lines.size
+
+  var is_target = List.filled(@lines[row].size, false)
+  for caret in @carets {
+    if caret.row != row { continue }
+    (from, to) = reach(@lines[row], caret.column, change)
+    for column in from..to { is_target[column] = true }
+  }
+
+  is_target
+}
+
+// The two columns between which a caret at this one tries to delete.
+fn reach(line: [Letter], column: Size, change: Edit) -> (Size, Size) {
+  require column <= line.size
 
   match change {
-    :insert(_) => false
-    :backspace => @has_caret(row, column + 1)
-    :delete => @has_caret(row, column)
+    :insert(_) => (column, column)
+    :backspace => (max(column - 1, 0), column)
+    :delete => (column, min(column + 1, line.size))
   }
 }

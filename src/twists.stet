@@ -25,8 +25,8 @@ fn is_uneven(before: Board, move: Move) -> Bool {
 
 fn hits_a_lock(before: Board, change: Edit) -> Bool {
   for row, line in before.lines {
-    for column, letter in line {
-      if letter.is_locked and before.is_aimed_at(row, column, change) { return true }
+    for column, is_target in before.targets(row, change) {
+      if is_target and line[column].is_locked { return true }
     }
   }
 
