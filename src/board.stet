@@ -10,7 +10,7 @@ pub data Letter { glyph: Glyph, is_locked: Bool = false }
 pub data Caret { row: Size, column: Size }
 
 pub type Move = left | right | home | end | word_left | word_right | up | down
-pub type Edit = insert(Glyph) | backspace | delete
+pub type Edit = insert(Glyph) | backspace | delete | erase_word
 pub type Key = move(Move) | change(Edit)
 
 // Carets are a set, so two that land on one spot are one caret from then on.
@@ -246,5 +246,6 @@ fn reach(line: [Letter], column: Size, change: Edit) -> (Size, Size) {
     :insert(_) => (column, column)
     :backspace => (max(column - 1, 0), column)
     :delete => (column, min(column + 1, line.size))
+    :erase_word => (word_start(line, column), column)
   }
 }

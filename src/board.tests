@@ -64,6 +64,22 @@ test "a locked letter stays, and so does the caret that tried to delete it" {
   expect edited("a|B|c", [:backspace]) == "|B|c"
 }
 
+test "Ctrl-W erases back to where Shift-Tab would go" {
+  expect edited("big old |cats/a red  |fox/sheep pe|n", [:erase_word])
+    == "big |cats/a |fox/sheep |n"
+  expect edited("ab|/|cd/|/  |x", [:erase_word]) == "|/|cd/|/|x"
+}
+
+test "a letter that two carets would erase goes once, and they merge only if they meet" {
+  expect edited("ab|cd|ef gh", [:erase_word]) == "|ef gh"
+  expect edited("one| two| three", [:erase_word]) == "| | three"
+}
+
+test "Ctrl-W leaves the locks in its reach, and erases what's on both sides of them" {
+  expect edited("old caTs|/old_cats_ |x/OX|", [:erase_word]) == "old T|/old__|x/OX|"
+  expect edited("a|bC|d|e", [:erase_word]) == "|C|e"
+}
+
 // A plain model, which works on the notation and handles one caret at a time. A caret is a bar
 // until it has acted, and then a star, which the others pass over. Carets merge at the very end.
 fn model(start: [Text], key: Key, is_last_first: Bool) -> List<Text> {
@@ -81,7 +97,7 @@ fn model(start: [Text], key: Key, is_last_first: Bool) -> List<Text> {
     rows[row].remove(at)
     match key {
       :move(move) => model_move(edit rows, row, at, move)
-      :change(change) => model_edit(edit rows[row], at, change)
+      :change(change) => model_edit(edit rows[row], at, change, start[row])
     }
   }
 
@@ -94,16 +110,28 @@ fn model(start: [Text], key: Key, is_last_first: Bool) -> List<Text> {
 
 fn is_mark(byte: u8) -> Bool { byte is '|' | '*' }
 
-// A deleted letter leaves a # behind, so that another caret doesn't reach past it.
-fn model_edit(edit row: List<u8>, at: Int, change: Edit) {
+// A deleted letter leaves a # behind, so that another caret doesn't reach past it. `before` is the
+// row as it was before any caret acted.
+fn model_edit(edit row: List<u8>, at: Int, change: Edit, before: [u8]) {
   row.insert(at, '*')
   target = match change {
     :insert(glyph) => return row.insert(at, glyph)
     :backspace => row[..at].find_last_where(byte => not is_mark(byte))
     :delete => row[at..].find_where(byte => not is_mark(byte)).map(offset => at + offset)
+    :erase_word => return model_erase_word(edit row, at, before)
   }
 
   if target is some(index) and row[index] is 'a'..='z' | ' ' { row[index] = '#' }
+}
+
+// A lone caret tries Shift-Tab on the row as it was, and what it passes is erased.
+fn model_erase_word(edit row: List<u8>, at: Int, before: [u8]) {
+  passed = List.filled_by(at, index => index).filter(index => not is_mark(row[index]))
+  var trial: List<List<u8>> = [before.filter(byte => not is_mark(byte))]
+  model_move(edit trial, 0, passed.size, :word_left)
+  for index in passed[trial[0].find_or_end('*')..] {
+    if row[index] is 'a'..='z' | ' ' { row[index] = '#' }
+  }
 }
 
 fn model_move(edit rows: List<List<u8>>, row: Int, at: Int, move: Move) {
@@ -157,8 +185,12 @@ test "any keys do what the model does" (pieces: List<Piece>, keys: List<Key>) {
 }
 
 test "every key does what the model does on every small board" {
-  keys = Move.all.map(move => Key.move(move))
-    + [Key.change(:insert('x')), Key.change(:backspace), Key.change(:delete)]
+  keys = Move.all.map(move => Key.move(move)) + [
+    Key.change(:insert('x')),
+    Key.change(:backspace),
+    Key.change(:delete),
+    Key.change(:erase_word),
+  ]
   for number in 0..6.pow(5) {
     start = board(List.filled_by(5, place => Piece.all[number / 6.pow(place) % 6].text).join(""))
     for key in keys { expect_model_agrees(start, key) }

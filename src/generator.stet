@@ -113,7 +113,7 @@ fn is_misspelled_throughout(candidate: Puzzle) -> Bool {
 fn has_shortcut(candidate: Puzzle) -> Bool {
   keys = candidate.solution
   replacements = Move.all.map(move => Key.move(move))
-    + [Key.change(:backspace), Key.change(:delete)]
+    + [Key.change(:backspace), Key.change(:delete), Key.change(:erase_word)]
     + "abcdefghijklmnopqrstuvwxyz ".bytes.map(byte => Key.change(:insert(Glyph(byte))))
 
   var before = copy candidate.start

@@ -35,6 +35,7 @@ test "a puzzle has real words, its level's keys and locks, and no shortcut" {
 
   keys = dealt.solution
   expect keys.count(key => key is :change(_)) == level.edits
+  expect not keys.has(:change(:erase_word))
   expect keys.all(key => key is not :move(_) or levels.moves(level).any(move => key == :move(move)))
   has_locks = dealt.start.lines.any(line => line.any(letter => letter.is_locked))
   expect has_locks == (level is :locks | :tangle | :knot)
@@ -169,4 +170,24 @@ test "a rude word that's left by a typo, or by a key on the way, isn't dealt" {
 
 test "a seed whose first puzzle is clean keeps it" {
   expect generated(7, :lockstep).start == board("quick oy|tetrs stretch/ba|hfgul ants roar")
+}
+
+// Each seed dealt these two puzzles in turn before there was a Ctrl-W.
+test "a puzzle that Ctrl-W would shorten is skipped, and its seed deals the next" {
+  (seed, level, skipped, next) = each(
+    (
+      68,
+      Level.lockstep,
+      recorded("smiling cubs dero|w/beetles addi|ve", "<<--"),
+      recorded("bnewes| whisper/puzzled cooks rrsac|e", "<<-<-"),
+    ),
+    (
+      73,
+      Level.merging,
+      recorded("careful |laapes djhike/e|legant snails cryr/slot|hs grinu", "V]-<^^--"),
+      recorded("cows sn|ugge/thir|syy robins whiste/squids| nesw", "^]<l(>V-t"),
+    ),
+  )
+
+  expect has_shortcut(skipped) and can_skip_ahead(skipped) and generated(seed, level) == next
 }

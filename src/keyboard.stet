@@ -7,6 +7,7 @@ pub fn caret_key(key: tui.Key, mods: tui.Mods) -> Key? {
   match (key, mods) {
     (:backspace, :plain) | (:char('h'), :ctrl) => :change(:backspace)
     (:delete, :plain) | (:char('d'), :ctrl) => :change(:delete)
+    (:char('w'), :ctrl) => :change(:erase_word)
     (:char(typed), :plain) => :change(:insert(try Glyph.of(try u8.of(Int(typed.lower_ascii())))))
     else => none
   }
@@ -44,6 +45,7 @@ pub fn symbol(key: Key) -> Text {
     :move(:word_right) => "Tab"
     :change(:backspace) => "Bksp"
     :change(:delete) => "Del"
+    :change(:erase_word) => "Ctrl-W"
     :change(:insert(' ')) => "Space"
     :change(:insert(glyph)) => "{Char(glyph)}"
   }

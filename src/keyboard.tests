@@ -29,7 +29,7 @@ test "only the keys that are meant to reach the carets do" {
   expected: List<tui.Key> = match mods {
     :plain => plain + typed
     :shift => [:tab]
-    :ctrl => [:left, :right, :char('a'), :char('d'), :char('e'), :char('h')]
+    :ctrl => [:left, :right, :char('a'), :char('d'), :char('e'), :char('h'), :char('w')]
     :alt => [:left, :right, :char('b'), :char('f')]
     else => []
   }

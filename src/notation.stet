@@ -104,6 +104,7 @@ pub table format_key(key: Key) -> u8 {
   :move(:down)            => 'V'
   :change(:backspace)     => '-'
   :change(:delete)        => 'X'
+  :change(:erase_word)    => 'W'
   :change(:insert(glyph)) => glyph
 }
 
@@ -119,6 +120,7 @@ pub fn parse_key(byte: u8) -> Key? {
     'V' => :move(:down)
     '-' => :change(:backspace)
     'X' => :change(:delete)
+    'W' => :change(:erase_word)
     else => :change(:insert(try Glyph.of(byte)))
   }
 }

@@ -25,6 +25,7 @@ pub fn keycaps() -> List<Keycap> {
     },
     Keycap { key: :change(:backspace), name: "Bksp", sent: ["\x7f", "\x08"] },
     Keycap { key: :change(:delete), name: "Del", sent: ["\x1b[3~", "\x04"] },
+    Keycap { key: :change(:erase_word), name: "Ctrl-W", sent: ["\x17"] },
     Keycap { key: :change(:insert(' ')), name: "Space", sent: [" "] },
   ]
 

@@ -54,6 +54,11 @@ test "a file that has every key and mark keeps its meaning" {
   expect opened.start.lines[0].map(letter => letter.is_locked) == [false, false, true, true, false]
 }
 
+test "so does a file that has Ctrl-W, which came later" {
+  opened = decode(`{"lines":["big old |cats"],"goal":["big cats"],"solution":"Vw=="}`)
+  expect opened.solution == [Key.change(:erase_word)]
+}
+
 test "a puzzle of every level reads back the same" {
   var rng = random.new(5)
   built = generator.generate(edit rng, each(Level.all))

@@ -15,6 +15,11 @@ test "a lock is a twist only if a caret tries to delete it" {
   expect of(board("A|b/a|b"), :change(each(Edit.delete, Edit.insert('x')))).is_empty()
 }
 
+test "Ctrl-W meets a lock only if it's in the stretch to be erased" {
+  expect of(board("a Bc |d"), :change(:erase_word)) == [:lock]
+  expect of(board("A_bc |D"), :change(:erase_word)).is_empty()
+}
+
 test "one key can have several twists" {
   expect of(board("a|b|"), :move(:right)) == [:merge, :line_end]
 }

@@ -56,6 +56,7 @@ test "each key on the keyboard does what README.md says" {
     ("Tab", "ab cdefg| h/i jKlmn| op/q rsTu|_v"),
     ("Bksp", "ab cd|fg h/i jK|lmn op/q r|Tu_v"),
     ("Del", "ab cde|g h/i jK|mn op/q rs|Tu_v"),
+    ("Ctrl-W", "ab |fg h/i K|lmn op/q |Tu_v"),
     ("Space", "ab cde |fg h/i jK |lmn op/q rs |Tu_v"),
     ("z", "ab cdez|fg h/i jKz|lmn op/q rsz|Tu_v"),
   )
