@@ -28,6 +28,7 @@ Install it as `carets`. Every level fits in 80 by 24. In a shorter window, Page 
 | ↑ ↓ | Change lines, and stop at the top or bottom |
 | a to z, Space | Type |
 | Backspace, Delete (or Ctrl-D) | Delete, unless the letter is locked |
+| Ctrl-W | Erase back to where Shift-Tab would go, leaving any locked letters |
 
 Ctrl-Z undoes a key, Ctrl-R restarts, `?` gives a hint, Ctrl-N deals a new puzzle and Esc opens the menu. Ctrl-S saves the puzzle in the working folder, as a file to send to a friend.
 

@@ -18,10 +18,12 @@ test "the maker starts in Write with one empty line, and each stage names its ke
   var she = Sitting.making()
   expect she.heading() == "Write 0 keys" and she.lines() == "|" and she.marked() == [0]
   expect she.says("↑ ↓ choose it, Enter adds one") and she.says("Backspace Delete erase")
+  expect she.says("Ctrl-W erase word")
   expect she.says("ctrl+t stage  ctrl+k lock  ctrl+z undo  ctrl+s save  ctrl+n new  escape menu")
   she.press("Ctrl-T")
   expect she.heading() == "Record 0 keys"
     and she.says("ctrl+t stage  ctrl+r wipe  ctrl+z undo  ctrl+s save  ctrl+n new  escape menu")
+  expect she.says("Ctrl-W erase word")
 }
 
 test "the goal follows a lock, and undo in one stage leaves the other alone" {

@@ -40,7 +40,7 @@ pub fn show_legend() {
     ("↑ ↓", "lines"),
   ])
   ui.row(gap: 3, () => {
-    show_pairs([("a-z Space", "type"), ("Backspace Delete", "erase")])
+    show_pairs([("a-z Space", "type"), ("Backspace Delete", "erase"), ("Ctrl-W", "erase word")])
     board_view.show_lock_legend()
   })
 }

@@ -350,7 +350,7 @@ test "the heading counts the carets that are left, and turns yellow over par" {
 test "the legend names the keys" {
   screen = screen_after("")
   expect screen.contains("← → step   Home End line ends   Shift-Tab Tab words   ↑ ↓ lines")
-  expect screen.contains("a-z Space type   Backspace Delete erase")
+  expect screen.contains("a-z Space type   Backspace Delete erase   Ctrl-W erase word   x locked")
 }
 
 test "in a short window, Page Down scrolls to the other lines" {
