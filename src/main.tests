@@ -203,3 +203,55 @@ test "--edit without a file is a usage error" {
   Env.arguments = ["--edit"]
   expect main() == 2 and Stdout.out.is_empty()
 }
+
+// Runs the program with these arguments and keys, and returns the screen that they leave.
+fn screen_after(take arguments: List<Text>, keys: [Str]) -> tui.Frame {
+  Env.arguments = arguments
+  Stdout.out.clear()
+  expect run_with(keys) == 130
+  last_screen()
+}
+
+const ctrl_w = "\x17"
+
+test "a puzzle that's made with Ctrl-W is won by it, hints at it and opens with it in the maker" {
+  run_as_written()
+  writing = "mbig old cats\x1b[Z\ra red fox\x1b[Z"
+  recorded = screen_after([], [writing, "\x14", ctrl_w, "\x13"])
+  expect player.read_rows(recorded, [3, 5], player.is_locked) == "big |cats/a |fox"
+  expect recorded.text().contains("carets-1.json, par 1")
+
+  expect screen_after(["carets-1.json"], [ctrl_w]).text().contains("Solved at par: 100 points")
+  expect player.listed(screen_after(["carets-1.json"], ["?"]), "hint") == ["Ctrl-W"]
+  expect player.listed(screen_after(["--edit", "carets-1.json"], []), "keys") == ["Ctrl-W"]
+}
+
+test "Ctrl-W can beat the par of an older file, and is then saved as its solution" {
+  run_as_written()
+
+  // Its solution is four Backspaces.
+  older = `{"lines":["big old |cats"],"goal":["big cats"],"solution":"LS0tLQ=="}`
+  Fs.files["older.json"] = copy older.bytes
+  won = screen_after(["older.json"], [ctrl_w, "\x13"])
+  expect won.text().contains("Solved 3 under par: 400 points")
+
+  shared = screen_after(["carets-1.json"], [ctrl_w]).text()
+  expect shared.contains("1 key, par 1") and shared.contains("Solved at par")
+}
+
+test "Ctrl-W does nothing in the menu, and is one key in a puzzle that the game deals" {
+  run_as_written()
+  seed: List<Text> = ["--seed", "7"]
+  expect screen_after(seed, [ctrl_w]).text() == screen_after(seed, []).text()
+
+  dealt = screen_after(seed, [ctrl_w, "\r"])
+  expect player.marked_rows(dealt, 1, _ => false) == "quick oy|tetrs stretch/ba|hfgul ants roar"
+  expect dealt.text().contains("0 keys, par 6")
+
+  erased = screen_after(seed, [ctrl_w, "\r", ctrl_w])
+  expect player.marked_rows(erased, 1, _ => false) == "quick |tetrs stretch/|hfgul ants roar"
+  expect erased.text().contains("1 key, par 6")
+
+  knot = screen_after(seed, ["\x1b[F\r"]).text()
+  expect knot.count("┃") == 5 and knot.count("goal") == 5 and knot.contains("Ctrl-W erase word")
+}

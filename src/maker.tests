@@ -96,10 +96,10 @@ table toggled(letter: Str) -> Str {
 
 // With only two letters, keys often bring back an earlier text.
 const names = "a b Space Bksp Del ← → ↑ ↓ Home End Tab Shift-Tab Enter Ctrl-K Ctrl-Z Ctrl-R Ctrl-T "
-  + "Ctrl-S Ctrl-N PageDown"
+  + "Ctrl-S Ctrl-N PageDown Ctrl-W"
 
-// The window is large enough to show every line whole.
-const window = (200, 70)
+// The window is large enough to show every line whole, and every recorded key in one row.
+const window = (300, 70)
 
 // A friend who presses the file's keys sees, after each one, just what she saw as she recorded it.
 fn expect_same_for_a_friend(model: Model, contents: [u8]) {

@@ -303,7 +303,8 @@ test "Ctrl-N starts a blank draft, in Write and with nothing to undo" {
 }
 
 test "a warning is ended by any other key, even one that does nothing" {
-  between = each("7", "\x1b[6~", "\x1bOP", "\x1b[A", "\x1a", "\x0b", "Q", "\x1b[200~q\x1b[201~")
+  between =
+    each("7", "\x1b[6~", "\x1bOP", "\x1b[A", "\x1a", "\x0b", "\x17", "Q", "\x1b[200~q\x1b[201~")
   for (way_there, asking) in [("", "Ctrl-N"), ("Esc", "q")] {
     var she = sleepy_cats()
     she.press("{way_there} {asking}")
@@ -349,4 +350,53 @@ test "the puzzle in play and the draft each wait while she's with the other" {
   expect she.says("Unsaved draft") and she.lines() == "ab|"
   she.press("Esc q q")
   expect she.session.has_quit()
+}
+
+// She has written these lines, which have no locks, and gone on to Record.
+fn recording(lines: Str) -> Sitting {
+  var she = Sitting.making()
+  typed = lines.split('/').map(line => {
+    line.replace("|", "") + "\x1b[D".repeat(line.size - 1 - line.find_or_end('|'))
+  })
+
+  she.send(typed.join("\r"))
+  expect she.lines() == lines
+  she.press("Ctrl-T")
+  she
+}
+
+test "Ctrl-W is recorded as one key, and one Ctrl-Z brings back all that it erased" {
+  lines = "|abc/ab|cd/  |x/one two|"
+  var she = recording(lines)
+  she.press("Ctrl-W")
+  expect she.outcome(4) == "|abc/|cd/|x/one |" and she.heading() == "Record 1 key"
+  she.press("Ctrl-Z")
+  expect she.outcome(4) == lines and she.heading() == "Record 0 keys"
+}
+
+test "Ctrl-W merges two carets in one word, and Ctrl-Z brings both back" {
+  var she = recording("ab|cdef gh/abcd|")
+  she.press("↑")
+  expect she.outcome(2) == "ab|cd|ef gh/abcd"
+  she.press("Ctrl-W")
+  expect she.outcome(2) == "|ef gh/abcd"
+  she.press("Ctrl-Z")
+  expect she.outcome(2) == "ab|cd|ef gh/abcd"
+}
+
+test "carets on one line each erase their own word, until they meet" {
+  var she = recording("one| two three/abcdefg|")
+  for (name, line) in [("↑", "one| two| three"), ("Ctrl-W", "| | three"), ("Ctrl-W", "| three")] {
+    she.press(name)
+    expect she.outcome(2) == "{line}/abcdefg"
+  }
+}
+
+test "in Write, Ctrl-W goes to the current line alone, and doesn't remove an empty one" {
+  var she = Sitting.making()
+  she.send("red fox\rold cat")
+  for (name, line) in [("Ctrl-W", "old |"), ("Ctrl-W", "|"), ("Ctrl-W", "|"), ("Ctrl-Z", "old |")] {
+    she.press(name)
+    expect she.lines() == "red fox|/{line}" and she.marked() == [1]
+  }
 }

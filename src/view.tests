@@ -238,7 +238,7 @@ fn expect_agreement(actions: [Action], level: Level?) {
       }
       :save => session.send_keys("\x13")
       :page_down => session.send_keys("\x1b[6~")
-      :visit_menu => for keys in [escape, "x", down, "\x12", "\x1a", escape] {
+      :visit_menu => for keys in [escape, "x", down, "\x12", "\x17", "\x1a", escape] {
         session.send_keys(keys)
       }
     }
