@@ -228,11 +228,34 @@ fn Board.edited_line(self, row: Size, change: Edit) -> (List<Letter>, List<Size>
 pub fn Board.targets(self, row: Size, change: Edit) -> List<Bool> {
   require row < @lines.size
 
+  claim result.size == @lines[row].size
+  claim every column, is_target in result {
+    is_target == any caret in @carets { aims_at(self, change, caret, row, column) }
+  }
+
   var is_target = List.filled(@lines[row].size, false)
   for caret in @carets {
+    invariant every column, is_marked in is_target {
+      is_marked == any done in @carets {
+        not _rest.has(done) and aims_at(self, change, done, row, column)
+      }
+    }
+
     if caret.row != row { continue }
     (from, to) = reach(@lines[row], caret.column, change)
-    for column in from..to { is_target[column] = true }
+    prove every column in 0..is_target.size {
+      aims_at(self, change, caret, row, Size(column)) == (from <= column < to)
+    }
+
+    spec earlier = is_target
+    for column in from..to {
+      invariant is_target.size == earlier.size
+      invariant every at, is_marked in is_target {
+        is_marked == (earlier[at] or from <= at < column)
+      }
+
+      is_target[column] = true
+    }
   }
 
   is_target

@@ -102,9 +102,18 @@ spec fn edited_up_to(before: Board, change: Edit, row: Size, column: Size) -> [L
 spec fn survivor(before: Board, change: Edit, row: Size, column: Size) -> [Letter] {
   line = before.lines.get(row) else return []
   letter = line.get(column) else return []
-  is_hit = (change is :delete and before.carets.has(Caret { row, column }))
-    or (change is :backspace and before.carets.has(Caret { row, column: column + 1 }))
+  is_hit = any caret in before.carets { aims_at(before, change, caret, row, column) }
   if is_hit and not letter.is_locked { [] } else { [letter] }
+}
+
+// Whether this caret tries to delete the letter in this row and column.
+spec fn aims_at(before: Board, change: Edit, caret: Caret, row: Size, column: Int) -> Bool {
+  caret.row == row and match change {
+    :insert(_) => false
+    :backspace => caret.column == column + 1
+    :delete => caret.column == column
+    :erase_word => before.destination(caret, :word_left).column <= column < caret.column
+  }
 }
 
 spec fn locks(line: [Letter]) -> [Letter] { line.filter(letter => letter.is_locked) }
@@ -161,4 +170,26 @@ pub proof fn order_is_always_ignored(a: Board, b: Board, keys: [Key]) {
     order_is_always_ignored(a, b, earlier)
     order_is_ignored(played(a, earlier), played(b, earlier), last)
   }
+}
+
+// Ctrl-W costs her nothing that's past a line's last caret. So a line with no caret, or with one at
+// its start, stays whole.
+pub proof fn erasing_spares_the_rest(before: Board, row: Size, from: Size) {
+  require row < before.lines.size and from <= before.lines[row].size
+  require every caret in before.carets { caret.row != row or caret.column <= from }
+
+  claim before.after(:change(:erase_word)).lines[row]
+    == edited_up_to(before, :erase_word, row, from) + before.lines[row][from..]
+
+  rest_survives(before, row, from, before.lines[row].size)
+}
+
+proof fn rest_survives(before: Board, row: Size, from: Size, to: Size) {
+  require row < before.lines.size and from <= to <= before.lines[row].size
+  require every caret in before.carets { caret.row != row or caret.column <= from }
+
+  claim edited_up_to(before, :erase_word, row, to)
+    == edited_up_to(before, :erase_word, row, from) + before.lines[row][from..to]
+
+  if to > from { rest_survives(before, row, from, to - 1) }
 }
