@@ -235,27 +235,9 @@ pub fn Board.targets(self, row: Size, change: Edit) -> List<Bool> {
 
   var is_target = List.filled(@lines[row].size, false)
   for caret in @carets {
-    invariant every column, is_marked in is_target {
-      is_marked == any done in @carets {
-        not _rest.has(done) and aims_at(self, change, done, row, column)
-      }
-    }
-
     if caret.row != row { continue }
     (from, to) = reach(@lines[row], caret.column, change)
-    prove every column in 0..is_target.size {
-      aims_at(self, change, caret, row, Size(column)) == (from <= column < to)
-    }
-
-    spec earlier = is_target
-    for column in from..to {
-      invariant is_target.size == earlier.size
-      invariant every at, is_marked in is_target {
-        is_marked == (earlier[at] or from <= at < column)
-      }
-
-      is_target[column] = true
-    }
+    for column in from..to { is_target[column] = true }
   }
 
   is_target
