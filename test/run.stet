@@ -54,6 +54,14 @@ fn slowest_file() -> Text {
   "\{\"lines\":[{lines}],\"goal\":[{goal}],\"solution\":\"{solution}\"}".pad_end(65_536)
 }
 
+// Its solution is nearly all Ctrl-W, and each of those passes 199 locks on each of 20 lines.
+fn locked_file() -> Text {
+  lines = List.filled(20, "\"{"A".repeat(199)}|b\"").join(",")
+  goal = List.filled(20, "\"{"a".repeat(199)}\"").join(",")
+  solution = codec.base64("W".repeat(499) + "X")
+  "\{\"lines\":[{lines}],\"goal\":[{goal}],\"solution\":\"{solution}\"}"
+}
+
 fn expect_refusal(command: exec.Command, reason: Str) {
   ended = exec.run(command, timeout: 1s)
   if ended.status is not :exited(1) or not ended.error.contains(reason) {
@@ -111,6 +119,17 @@ fn main() {
     ("\x14" + "\x1b[A".repeat(19) + "c".repeat(481) + "\x14\x13", "more than 200 characters"),
     ("\x14\x12\x1b[3~\x13", "carets-3.json, par 1"),
   ])
+
+  // A terminal would take Ctrl-W for itself too.
+  io.save("locked.json", locked_file())
+  erasing_began = Clock.monotonic()
+  :started(eraser) = exec.start("{program} locked.json", options()) else panic("it didn't start")
+  play(eraser, [
+    ("", "0 keys, par 500"),
+    ("\x17", "A locked letter held"),
+    ("\x1b[3~", "498 under"),
+  ])
+  if Clock.monotonic() - erasing_began > 1s { panic("the file of Ctrl-Ws took over a second") }
 
   expect_refusal("{program} /dev/zero", "more than 65,536 bytes")
   expect_refusal("{program} --edit /dev/zero", "more than 65,536 bytes")
