@@ -68,6 +68,7 @@ How a key gets from the terminal to the game's screen, and what that draws, is o
 
 - Every move or edit acts at every caret, as the table's right column says. Carets that land on one spot become one, they never split, and the order in which they're handled makes no difference.
 - No key deletes a locked letter.
+- Ctrl-W erases just the unlocked characters between each caret and where Shift-Tab would take it, and nothing past a line's last caret. It's a key like any other, so all that follows about counting, undo and files holds for it too.
 - Until a puzzle is solved, each key is played and counted once. After that, keys change nothing.
 - A puzzle's screen passes on every move or edit that it's given, and always listens for undo, restart and hint, whatever keys and hints came before and even once it's solved.
 - Undo after a key restores the exact text, locks, carets and count of keys, even with a hint in between. Restart goes back to the start. Closing the menu leaves the game as it was.
@@ -95,12 +96,12 @@ Whenever a puzzle is built or opened, it's checked that its lines and keys are w
 - All that's drawn, including carets, locks, hints and the red and green marks. The marks are the fewest changes that reach the goal without deleting a lock.
 - What a small window says, and that Ctrl-Z never leaves the screen.
 - The rest of the menu, going on to the next level, and the points that each star takes.
-- That the generator finds a puzzle, with real words, its level's twists and no shortcut.
+- That the generator finds a puzzle, with real words, its level's twists and no shortcut, even by Ctrl-W, and that its solution doesn't use that key.
 - That Ctrl-S saves and names the right file, and that a save survives a power cut whole or not at all.
 - The maker's shortcuts, its notices, what it draws and that the current line comes into view. Its screen and files are compared with a plain model, and a friend plays each file back.
 - When a draft counts as unsaved, the warnings, and Ctrl-N.
 - That the largest puzzle's file is under 65,536 bytes, so that it can be read.
-- That a file opens or is refused within a second. That's timed on a file that's at every limit, on /dev/zero and on a pipe.
+- That a file opens or is refused within a second. That's timed on a file that's at every limit, on one that's nearly all Ctrl-W and locks, on /dev/zero and on a pipe.
 - That each key keeps its code in a file, so that files from earlier versions still open.
 
 ## The code
