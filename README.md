@@ -64,32 +64,38 @@ Ctrl-S saves your keys as the solution, up to where the text first matches the g
 Esc opens the menu, and `m` comes back. Ctrl-N starts a blank draft. If yours is unsaved, Ctrl-N, or `q` in the menu, warns you and has to be pressed again. Ctrl-C quits at once, and a draft isn't kept between runs.
 
 ## What's proved
-How a key gets from the terminal to the game's screen, and what that draws, is only tested. The proofs cover calls that return, and say nothing of running out of memory.
+These rules start from a move, an edit or a command. Which key on the keyboard gives which, and all that's drawn, are only tested. The proofs don't rule out a crash, a hang or running out of memory.
 
-- Every move or edit acts at every caret, as the table's right column says. Carets that land on one spot become one, they never split, and the order in which they're handled makes no difference.
+In play:
+- Every move or edit acts at every caret, as the first table says. Carets that land on one spot become one, they never split, and the order in which they're handled makes no difference.
 - No key deletes a locked letter.
-- Ctrl-W erases just the unlocked characters between each caret and where Shift-Tab would take it, and nothing past a line's last caret. It's a key like any other, so all that follows about counting, undo and files holds for it too.
-- Until a puzzle is solved, each key is played and counted once. After that, keys change nothing.
-- A puzzle's screen passes on every move or edit that it's given, and always listens for undo, restart and hint, whatever keys and hints came before and even once it's solved.
+- Ctrl-W erases just the unlocked characters between each caret and where Shift-Tab would take it, and nothing past a line's last caret. The rules below on counting, undo and files hold for it too.
+- Until a puzzle is solved, each move or edit is played and counted once. After that, they change nothing.
+- A puzzle's screen always takes undo, restart and hint, even once it's solved.
 - Undo after a key restores the exact text, locks, carets and count of keys, even with a hint in between. Restart goes back to the start. Closing the menu leaves the game as it was.
 - A hint adds the next key of the recorded solution, if there is one and the puzzle isn't solved, and changes nothing else. No key, undo or restart takes a hint back.
-- A game has a score just when its text matches the goal, and the score follows the formula above. On one puzzle, fewer keys and hints never score less, and more points never earn fewer stars. With no hints, it takes par or better to score 100.
+- You have a score just when the text matches the goal, and it follows the formula above. On one puzzle, fewer keys and hints never score less, and more points never earn fewer stars. With no hints, it takes par or better to score 100.
 - Pressing a puzzle's recorded keys from its start, with no hints, wins with the last of them, for exactly 100 points.
 - No line of a built puzzle has a listed word as a whole word, at its start or after any key of its recorded solution.
-- A save in play writes the puzzle as it began, with her solution just if it beats par. Once they're read, those bytes are always accepted, and open as the same lines, locks, carets, goal and solution. The screen opens on the puzzle that was read from the file, with no keys or hints. With `--edit`, it opens in Write on the first line, with that puzzle's lines, locks, carets and keys, and nothing to undo or save.
-- A file that's accepted has exactly one `|` in each line and only lower-case letters and spaces in its goal, and no letter, lock, caret or key in it is dropped. It's within the limits above.
-- The program's only calls on files are the one that reads a file and the one that makes a new file. That second call, from Stet's library, is trusted not to replace one.
+
+In files:
+- A save in play writes the puzzle as it began. If it's solved in fewer keys than par when you save, your keys become its solution. Otherwise it keeps the recorded one.
+- A file that the game saved, once it has been read, always opens as the same lines, locks, carets, goal and solution.
+- Play starts on the file's puzzle, with no keys or hints. With `--edit`, Write starts on its first line, with its lines, locks, carets and keys, and nothing to undo or save.
+- A file that's accepted is within the limits above, and has exactly one `|` in each line and only lower-case letters and spaces in its goal. No letter, lock, caret or key in it is dropped.
+- The program only reads files and makes new ones. Stet's library is trusted not to replace a file when it makes one. On some shared folders, it could replace one that another program makes at the same moment.
 
 In the maker:
 - A draft's goal is always what its recorded keys make of its lines.
-- Each move, edit, new line and lock does what the maker's table says. In Write, a move or an edit does to the current line just what it would in play, and leaves the other lines and the keys alone. Only a 21st line, a 201st character or a 501st key is refused, and that leaves the draft as it was.
-- A friend who starts from the draft's lines and presses its keys has the same lines, locks and carets as Record.
-- Undo in Write restores the exact lines, locks, carets and current line from before the last change, and leaves the keys alone. In Record, undo takes back one key and Ctrl-R all of them, and they leave the lines and their undo alone.
-- A draft becomes a puzzle just when there's something to correct and no goal line is too long. The file then opens with the draft's lines, locks, carets and goal, and its keys up to where the text first matches. Saving changes none of her work, and a save that fails doesn't count as one.
+- Each move, edit, new line and lock does what the maker's table says. In Write, ↑ and ↓ choose a line, and Backspace removes an empty one. Any other move or edit does to the current line just what it would in play, and leaves the other lines and the recorded keys alone.
+- Only a 21st line, a 201st character or a 501st key is refused, and that leaves the draft as it was.
+- Each key that you record does the same to the lines, locks and carets when a friend presses it, up to the key that solves the puzzle. Your friend's game stops there, even if you recorded more.
+- Undo in Write restores the exact lines, locks, carets and current line from before the last change, and leaves the recorded keys alone. In Record, undo takes back one key and Ctrl-R all of them, and neither touches your lines or Write's undo.
+- A draft becomes a puzzle just when there's something to correct and no goal line is too long. The file then opens with the draft's lines, locks, carets and goal, and its keys up to where the text first matches. Saving changes none of your work, and a save that fails doesn't mark the draft as saved.
 - Nothing on the maker's screen changes the puzzle in play, and nothing on another screen changes the draft.
 
 ## What's checked as it runs
-Whenever a puzzle is built or opened, it's checked that its lines and keys are within the limits, that each line starts with one caret, that there's something to correct, and that the recorded solution reaches the goal with its last key and no sooner. It's proved that no puzzle gets past that check, and that it refuses no sound puzzle. Each built puzzle is also checked for listed words, and another is built if it has one.
+Whenever a puzzle is built or opened, it's checked that its lines and keys are within the limits, that each line starts with one caret, that there's something to correct, and that the recorded solution reaches the goal with its last key and no sooner. It's proved that no puzzle can skip that check, and that it accepts just the puzzles that meet those rules. Each built puzzle is also checked for listed words, and another is built if it has one.
 
 ## What's only tested
 - Which key on the keyboard does what, and its name in hints. Each binding is sent to the screen as a terminal's bytes, and the board is read back.
