@@ -1,8 +1,5 @@
 # Notes
 
-## Open questions about the spec
-- **What should Ctrl-W do at a lock?** Its ticket says that it erases all the characters back to where Shift-Tab would go, but rule 3 says that a locked letter is never deleted. For now the locks stay, everything else in that stretch goes, and the caret ends just after those locks: `old caTs|` becomes `old T|`. It could stop at the first lock instead, but files that have Ctrl-W in their solution would then play differently.
-
 ## Rules that must always hold
 1. **Every key reaches every caret.** None is skipped, and none acts twice. The maker's Write stage isn't play, and there alone a key goes only to the current line.
 2. **Collisions always end the same way.** All carets act at once on the text as it was, so none goes first. Carets that land on one spot become one, and no key splits them again.
@@ -24,13 +21,14 @@
 ## Other rules
 - Up and Down are how carets come to share a line and meet. They keep a caret's column, or go to the end of a shorter line. They don't remember an earlier column.
 - Backspace and Delete never join lines, and a caret that meets a lock stays where it is. Carets and typing pass locks freely.
+- Ctrl-W doesn't stop at a lock. The locks in its stretch stay, everything else there goes, and the caret ends just after those locks: `old caTs|` becomes `old T|`.
 - Ctrl-W never joins lines or removes one, even an empty one in Write. A character that two carets would erase goes once. If it passes a lock in play, the screen says that a locked letter held.
 - A capital is typed in lower case. Other characters and pastes are ignored.
 - A puzzle is solved when its text matches, wherever the carets are. It then takes no more keys, until she undoes one or restarts.
 - Every key that she hasn't undone counts, even one that did nothing. Undo and restart are free.
 - A hint shows one more key of the recorded solution, counted from the start and not from where she is. Undo and restart don't take hints back.
 - Every key works on every level. A level only limits the hidden keys, and says which twists they must have.
-- A built puzzle has a mistake on every line, and she can't win by dropping a stretch of its solution or replacing it by one key. That key may be Ctrl-W, though no built solution has it.
+- A built puzzle has a mistake on every line, and she can't win by dropping a stretch of its solution or replacing a stretch of two or more keys by one key. That key may be Ctrl-W, though no built solution has it.
 - A puzzle with a listed word is thrown away, and the seed deals its next one. Words whose usual sense is harmless, such as "gay" and "hoes", aren't listed. Only a line's whole words count, and not the part of a longer word that a narrow window leaves in view.
 - Enter after a solution goes to the next level, and the last level repeats. After a friend's puzzle it opens the menu.
 - Ctrl-Z does nothing in the menu, and never suspends the program.
