@@ -5,6 +5,7 @@ import unix { FakeTerminal }
 import extra/tui
 import ./player
 import ./samples { small_puzzle }
+import ./sitting
 
 with Env = FakeEnv.new(),
   Fs, Disk, FileInfo, FileControl = FakeDisk.new(),
@@ -153,6 +154,41 @@ test "with an unsaved draft, it takes two presses of q in a row to quit, and one
   Env.arguments = ["--seed", "7"]
   (last_keys, exit_code) = each(("qq", 0), ("q", 130), ("q7q", 130), ("q\x0cq", 130))
   expect run_with(["\r\x1b[C", "\x1b", "ma", "\x1b", last_keys]) == exit_code
+}
+
+// Presses the keys with these names, a second apart. The last has to end the program, and no other.
+fn expect_exit(names: Str, exit_code: u8) {
+  began = Clock.monotonic()
+  pressed = names.words().list()
+  for at, name in pressed { Stdin.after(1s * (at + 1), sitting.bytes_for(name)) }
+  expect main() == exit_code
+  expect (Clock.monotonic() - began).seconds() == pressed.size
+}
+
+test "with an unsaved draft, it takes two presses of Ctrl-C in a row to quit, on any screen" {
+  run_as_written()
+  Env.arguments = ["--seed", "7"]
+  expect_exit("m a b c {each("", "Ctrl-C d", "Ctrl-T", "Esc", "Esc Enter")} Ctrl-C Ctrl-C", 130)
+  expect last_screen().text().contains("Unsaved draft. Press Ctrl-C again to quit.")
+  expect Terminal.mode is :normal
+}
+
+test "with a blank draft, or one that has just been saved, one Ctrl-C quits" {
+  run_as_written()
+  expect_exit("m {each("", "a Bksp", "a b c Ctrl-T Bksp Ctrl-S")} Ctrl-C", 130)
+}
+
+test "one key's warning never lets another key quit" {
+  run_as_written()
+  expect_exit("m a b c Ctrl-N Ctrl-C Ctrl-N Ctrl-C Esc q Ctrl-C q q", 0)
+}
+
+test "a signal ends the program at once, even with an unsaved draft" {
+  run_as_written()
+  Stdin.after(1s, "mabc")
+  Signals.after(2s, each(:term, :int, :hup))
+  _ = main()
+  expect Terminal.mode is :normal and Signals.exit_signal is not none
 }
 
 // Makes README.md's puzzle, and saves it as carets-1.json.
