@@ -3,6 +3,8 @@ import sockets { FakeSignals }
 import system { FakeDisk, FakeEnv, FakeLog, FakeStdin, FakeStdout }
 import unix { FakeTerminal }
 import extra/tui
+import ./board
+import ./maker
 import ./player
 import ./samples { small_puzzle }
 import ./sitting
@@ -181,6 +183,34 @@ test "with a blank draft, or one that has just been saved, one Ctrl-C quits" {
 test "one key's warning never lets another key quit" {
   run_as_written()
   expect_exit("m a b c Ctrl-N Ctrl-C Ctrl-N Ctrl-C Esc q Ctrl-C q q", 0)
+}
+
+// Each key that's one byte, alone and with Alt, and the keys that are longer.
+fn every_key() -> List<Text> {
+  var keys = Set.of(player.keycaps().flat_map(keycap => keycap.sent))
+  for code in 0..128 { keys.extend(["{Char(u8(code))}", "\x1b{Char(u8(code))}"]) }
+  for name in ["PageUp", "PageDown"] { keys.add(sitting.bytes_for(name)) }
+  keys.keys()
+}
+
+test "no single press of a key throws away an unsaved draft, even after another key's warning" {
+  run_as_written()
+  (screen, stage) = (each(app.Screen.all), each(maker.Stage.all))
+  Terminal.rows = each(1, 24)
+  earlier = each("", "q", "\x03", "\x0e")
+  var scene = App.new(1)
+  scene.open(small_puzzle())
+  for glyph in "ab cd".bytes { scene.maker.press(:change(:insert(board.Glyph(glyph)))) }
+  (scene.screen, scene.maker.stage) = (screen, stage)
+
+  for sent in every_key().filter(key => key != earlier) {
+    var state = copy scene
+    Signals.exit_signal = none
+    Stdin.after(1s, earlier + sent)
+    Signals.after(5s, :term)
+    _ = run_on_screen(edit state)
+    expect (sent, Signals.exit_signal, state.maker.draft.is_unsaved()) == (sent, some(:term), true)
+  }
 }
 
 test "a signal ends the program at once, even with an unsaved draft" {
