@@ -17,6 +17,7 @@
 14. **The draft and the puzzle in play never affect each other.**
 15. **Ctrl-W is one key.** It counts once, and one Ctrl-Z brings back all that it erased.
 16. **If I save a puzzle with Ctrl-W in its solution, my friend can open it and win it with those keys.**
+17. **No single press of a key throws away an unsaved draft.**
 
 ## Other rules
 - Up and Down are how carets come to share a line and meet. They keep a caret's column, or go to the end of a shorter line. They don't remember an earlier column.
@@ -49,5 +50,5 @@
 - Ctrl-R does nothing in Write. Enter and Ctrl-K do nothing in Record, and aren't recorded.
 - A draft's saved solution is its keys, cut off where the text first matches the goal. The draft keeps them all, and isn't unsaved because of those that were cut. A save that's refused or fails leaves it as unsaved as it was.
 - A draft is unsaved if its lines, locks, carets or keys differ from when it was last saved, opened or begun. So undoing back to that makes it saved again, and the stage and the current line don't count.
-- Any other key or a paste ends the warning about an unsaved draft, even a key that does nothing. The mouse and a resize don't, and nor does a code that isn't known as a key, such as the keypad's middle one.
+- Any other key or a paste ends the warning about an unsaved draft, even a key that does nothing. The mouse and a resize don't, and nor does a code that isn't known as a key, such as the keypad's middle one. One key's warning never counts for another key. While a warning stands, it takes the place of any notice.
 - Esc in the menu goes back to the puzzle in play, if there is one, even if she came from the maker. `m` goes back to the stage that she left.

@@ -61,7 +61,7 @@ Your keys stay while you write, and the goal follows each change, so you can wor
 
 Ctrl-S saves your keys as the solution, up to where the text first matches the goal. It saves nothing if there's nothing to correct, or a goal line has over 200 characters. It never replaces a file, even the one that `--edit` opened.
 
-Esc opens the menu, and `m` comes back. Ctrl-N starts a blank draft. If yours is unsaved, Ctrl-N, or `q` in the menu, warns you and has to be pressed again. Ctrl-C quits at once, and a draft isn't kept between runs.
+Esc opens the menu, and `m` comes back. Ctrl-N starts a blank draft. If yours is unsaved, that key, `q` in the menu and Ctrl-C on any screen each warn you, and have to be pressed again as your next key. Otherwise one Ctrl-C quits, with exit code 130. A signal or a closed terminal ends the program at once, and a draft isn't kept between runs.
 
 ## What's proved
 These rules start from a move, an edit or a command. Which key on the keyboard gives which, and all that's drawn, are only tested. The proofs don't rule out a crash, a hang or running out of memory.

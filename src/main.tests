@@ -99,10 +99,11 @@ test "without a seed, runs don't all deal the same puzzle" {
   expect Fs.files["carets-1.json"] != Fs.files["carets-2.json"]
 }
 
-// Presses these keys a second apart, and then Ctrl-C. Returns the exit code.
+// Presses these keys a second apart, and then Ctrl-C, twice in case it warns. Returns the exit
+// code.
 fn run_with(keys: [Str]) -> u8 {
   for at, sent in keys { Stdin.after(1s * (at + 1), sent) }
-  Stdin.after(1s * (keys.size + 1), "\x03")
+  Stdin.after(1s * (keys.size + 1), "\x03\x03")
   main()
 }
 
@@ -151,7 +152,7 @@ test "Ctrl-Z never leaves the screen, wherever she is and in any window" (steps:
   expect times_the_shell_was_shown() == 1
 }
 
-test "with an unsaved draft, it takes two presses of q in a row to quit, and one of Ctrl-C" {
+test "with an unsaved draft, it takes two presses of q in a row to quit" {
   run_as_written()
   Env.arguments = ["--seed", "7"]
   (last_keys, exit_code) = each(("qq", 0), ("q", 130), ("q7q", 130), ("q\x0cq", 130))
@@ -203,14 +204,19 @@ test "no single press of a key throws away an unsaved draft, even after another 
   for glyph in "ab cd".bytes { scene.maker.press(:change(:insert(board.Glyph(glyph)))) }
   (scene.screen, scene.maker.stage) = (screen, stage)
 
+  var harmful = List<Text>()
   for sent in every_key().filter(key => key != earlier) {
     var state = copy scene
     Signals.exit_signal = none
     Stdin.after(1s, earlier + sent)
     Signals.after(5s, :term)
     _ = run_on_screen(edit state)
-    expect (sent, Signals.exit_signal, state.maker.draft.is_unsaved()) == (sent, some(:term), true)
+    had_quit = Signals.exit_signal is none
+    is_kept = samples.written(state.maker.draft.sheet.board()).contains("ab ")
+    if had_quit or not is_kept { harmful.push(sent) }
   }
+
+  expect harmful == []
 }
 
 test "a signal ends the program at once, even with an unsaved draft" {

@@ -5,15 +5,22 @@ import ./sheet { Stroke }
 
 pub type Stage = write | record
 
+// The ways to throw a draft away.
+pub table Discard | warning: Str {
+  start_blank     | "Unsaved draft. Press Ctrl-N again to discard it."
+  quit            | "Unsaved draft. Press q again to quit."
+  interrupt       | "Unsaved draft. Press Ctrl-C again to quit."
+}
+
 // `notice` says what just happened, until she next works on the draft. `keys_seen` counts the keys
-// that should bring the current line into view. `is_warned` is true if her last key would have
+// that should bring the current line into view. `warned_of` is set if her last key would have
 // thrown away an unsaved draft.
 pub data Maker {
   draft: Draft,
   stage: Stage = :write,
   notice: Text = "",
   keys_seen: Size = 0,
-  is_warned: Bool = false,
+  warned_of: Discard? = none,
 }
 
 pub fn Maker.blank() -> Maker { Maker { draft: Draft.blank() } }
@@ -64,10 +71,11 @@ pub fn Maker.switch_stage(edit self) {
   @stage = if @stage is :write { :record } else { :write }
 }
 
-// Returns whether the draft may be thrown away. If it's unsaved, she has to ask twice.
-pub fn Maker.ask_to_discard(edit self) -> Bool {
-  if @is_warned or not @draft.is_unsaved() { return true }
-  @is_warned = true
+// Returns whether the draft may be thrown away. If it's unsaved, she has to ask twice, the same
+// way.
+pub fn Maker.ask_to_discard(edit self, way: Discard) -> Bool {
+  if @warned_of == way or not @draft.is_unsaved() { return true }
+  @warned_of = way
   false
 }
 

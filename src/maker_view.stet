@@ -9,7 +9,6 @@ import ./puzzle_file
 import ./screen_parts { muted, show_keys, show_legend, title_style }
 
 pub fn show(edit state: Maker) {
-  end_warning_unless(edit state, :char('n'), :ctrl)
   ui.intercept_keys(event => {
     // A move or an edit is acted on once, and no other event changes the draft here.
     claim if event is :key(pressed, mods) and keyboard.caret_key(pressed, mods) is some(key) {
@@ -26,20 +25,9 @@ pub fn show(edit state: Maker) {
 
   show_heading(state)
   ui.with_size((columns, rows) => show_draft(state, columns, rows))
-  ui.label(
-    if state.is_warned { "Unsaved draft. Press Ctrl-N again to discard it." } else { state.notice },
-    style: Style { color: :yellow },
-  )
+  ui.label(state.warned_of?.warning else state.notice, style: Style { color: :yellow })
   show_legend()
   handle_shortcuts(edit state)
-}
-
-// Any key but this one ends the warning about an unsaved draft. Call it before anything takes keys.
-pub fn end_warning_unless(edit state: Maker, key: tui.Key, mods: tui.Mods) {
-  ui.intercept_keys(event => {
-    if event != :key(key, mods) { state.is_warned = false }
-    false
-  })
 }
 
 fn handle_shortcuts(edit state: Maker) {
@@ -53,7 +41,7 @@ fn handle_shortcuts(edit state: Maker) {
 
   if ui.is_pressed(:char('z'), mods: :ctrl, help: "undo") { state.undo() }
   if ui.is_pressed(:char('s'), mods: :ctrl, help: "save") { state.notice = save(edit state.draft) }
-  if ui.is_pressed(:char('n'), mods: :ctrl, help: "new") and state.ask_to_discard() {
+  if ui.is_pressed(:char('n'), mods: :ctrl, help: "new") and state.ask_to_discard(:start_blank) {
     state = Maker.blank()
   }
 }

@@ -137,7 +137,18 @@ test "she can page away from the current line, and any other key brings it back"
   she.press("PageUp PageUp PageUp")
   expect she.lines().starts_with("a|/b|") and she.marked().is_empty()
   she.press(
-    each("↓", "→", "x", "Enter", "Ctrl-K Ctrl-K", "Ctrl-Z t", "Ctrl-R", "Ctrl-T Ctrl-T", "Esc m")
+    each(
+      "↓",
+      "→",
+      "x",
+      "Enter",
+      "Ctrl-K Ctrl-K",
+      "Ctrl-Z t",
+      "Ctrl-R",
+      "Ctrl-C",
+      "Ctrl-T Ctrl-T",
+      "Esc m",
+    )
   )
   expect is_writing(she, 't')
 }
@@ -305,7 +316,8 @@ test "Ctrl-N starts a blank draft, in Write and with nothing to undo" {
 test "a warning is ended by any other key, even one that does nothing" {
   between =
     each("7", "\x1b[6~", "\x1bOP", "\x1b[A", "\x1a", "\x0b", "\x17", "Q", "\x1b[200~q\x1b[201~")
-  for (way_there, asking) in [("", "Ctrl-N"), ("Esc", "q")] {
+  ways = [("", "Ctrl-N"), ("Esc", "q"), ("", "Ctrl-C"), ("Esc", "Ctrl-C"), ("Esc Enter", "Ctrl-C")]
+  for (way_there, asking) in ways {
     var she = sleepy_cats()
     she.press("{way_there} {asking}")
     expect she.says("Unsaved draft. Press {asking} again")
@@ -323,6 +335,23 @@ test "one warning doesn't stand for the other" {
   expect she.says("Press q again") and not she.session.has_quit()
   she.press("m Ctrl-N")
   expect she.says("Press Ctrl-N again") and she.heading() == "Record 2 keys"
+}
+
+test "Ctrl-C only warns, and each warning names the key that she just pressed" {
+  var she = Sitting.making()
+  she.press("a b c")
+  for name in ["Ctrl-N", "Ctrl-C", "Ctrl-N", "Ctrl-C"] {
+    she.press(name)
+    expect she.says("Unsaved draft. Press {name} again") and she.lines() == "abc|"
+  }
+
+  she.press("d")
+  expect not she.says("Unsaved") and she.lines() == "abcd|"
+  she.press("Esc")
+  for name in ["q", "Ctrl-C", "q"] {
+    she.press(name)
+    expect she.says("Unsaved draft. Press {name} again to quit.") and not she.session.has_quit()
+  }
 }
 
 test "a click or a resize isn't a key, so the warning stands" {

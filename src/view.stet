@@ -7,6 +7,7 @@ import ./board_view
 import ./game { Game }
 import ./keyboard
 import ./levels { Level }
+import ./maker { Discard, Maker }
 import ./maker_view
 import ./puzzle_file
 import ./score
@@ -24,11 +25,12 @@ pub fn show(edit state: App) {
     identical(state.maker.draft, (old state).maker.draft)
   }
 
+  end_warning_at_other_keys(edit state.maker)
   ui.column(height: :fill, padding: (2, 0), () => {
     match state.screen {
       :menu => show_menu(edit state)
       :round => if edit state.round is some(round) {
-        show_round(edit round)
+        show_round(edit round, state.maker.warned_of)
         is_solved = round.game.is_solved()
         handle_leaving(edit state, is_solved)
       }
@@ -40,10 +42,28 @@ pub fn show(edit state: App) {
 
     ui.key_help()
   })
+
+  // The library quits at a Ctrl-C that nothing takes, so this takes only one that has to warn her.
+  ui.intercept_keys(
+    event => event == key_for(:interrupt) and not state.maker.ask_to_discard(:interrupt)
+  )
+}
+
+table key_for(way: Discard) -> tui.Event {
+  :start_blank => :key(:char('n'), :ctrl)
+  :quit        => :key(:char('q'), :plain)
+  :interrupt   => :key(:char('c'), :ctrl)
+}
+
+// Call it before anything takes keys.
+fn end_warning_at_other_keys(edit state: Maker) {
+  ui.intercept_keys(event => {
+    if state.warned_of is some(way) and event != key_for(way) { state.warned_of = none }
+    false
+  })
 }
 
 fn show_menu(edit state: App) {
-  maker_view.end_warning_unless(edit state.maker, :char('q'), :plain)
   ui.with_size((columns, rows) => ui.column(height: :fill, gap: 1, padding: (0, 1), () => {
     ui.label("C A R┃E T S   I┃N   L O C K┃S T E P", style: title_style)
     ui.text(
@@ -70,9 +90,7 @@ fn show_menu(edit state: App) {
     }
   }))
 
-  if state.maker.is_warned {
-    ui.label("Unsaved draft. Press q again to quit.", style: Style { color: :yellow })
-  }
+  if state.maker.warned_of is some(way) { ui.label(way.warning, style: Style { color: :yellow }) }
 
   if ui.is_pressed(:enter, help: "play") { state.deal() }
   if state.round is not none and ui.is_pressed(:escape, help: "back to the puzzle") {
@@ -80,13 +98,13 @@ fn show_menu(edit state: App) {
   }
 
   if ui.is_pressed(:char('m'), help: "make") { state.screen = :maker }
-  if ui.is_pressed(:char('q'), help: "quit") and state.maker.ask_to_discard() { ui.quit() }
+  if ui.is_pressed(:char('q'), help: "quit") and state.maker.ask_to_discard(:quit) { ui.quit() }
 
   // She's used to it as undo, and it would suspend the program if nothing took it.
   _ = ui.is_pressed(:char('z'), mods: :ctrl)
 }
 
-fn show_round(edit round: Round) {
+fn show_round(edit round: Round, warned_of: Discard?) {
   // Whatever state the round is in, the screen listens for these keys and acts on them.
   claim ui.intercept_keys called
   claim ui.is_pressed(:char('z'), :ctrl) called
@@ -125,7 +143,7 @@ fn show_round(edit round: Round) {
     show_keys("keys", round.game.keys, columns, max_rows: 1)
   })
 
-  ui.label(round.notice, style: Style { color: :yellow })
+  ui.label(warned_of?.warning else round.notice, style: Style { color: :yellow })
   if round.game.points() is some(points) { show_result(round.game, points) } else { show_legend() }
 
   if ui.is_pressed(:char('z'), mods: :ctrl, help: "undo") { round.undo() }
