@@ -327,3 +327,11 @@ test "Ctrl-W does nothing in the menu, and is one key in a puzzle that the game 
   knot = screen_after(seed, ["\x1b[F\r"]).text()
   expect knot.count("┃") == 5 and knot.count("goal") == 5 and knot.contains("Ctrl-W erase word")
 }
+
+test "Esc and Tab, sent together, are Shift-Tab, and Esc alone still opens the menu" {
+  run_as_written()
+  jumped = screen_after(["--seed", "7"], ["\r", "\x1b\t"])
+  expect player.marked_rows(jumped, 1, _ => false) == "quick |oytetrs stretch/|bahfgul ants roar"
+  expect jumped.text().contains("1 key, par 6") and player.listed(jumped, "keys") == ["Shift-Tab"]
+  expect screen_after(["--seed", "7"], ["\r", "\x1b", "\t"]).text().contains("back to the puzzle")
+}
