@@ -1,3 +1,6 @@
+import ./app { App }
+import ./sitting { Sitting }
+
 fn every_keyboard_key() -> List<tui.Key> {
   named: List<tui.Key> = [
     :enter,
@@ -35,4 +38,33 @@ test "only the keys that are meant to reach the carets do" {
   }
 
   expect bound == expected
+}
+
+// What each kind of terminal sends, according to its terminfo entry. An arrow adds a letter.
+table Terminfo | arrow: Str | home: Str | end: Str  | back_tab: Str {
+  linux        | "\x1b["    | "\x1b[1~" | "\x1b[4~" | "\x1b\t"
+  rxvt         | "\x1b["    | "\x1b[7~" | "\x1b[8~" | "\x1b[Z"
+  tmux         | "\x1bO"    | "\x1b[1~" | "\x1b[4~" | "\x1b[Z"
+  xterm        | "\x1bO"    | "\x1bOH"  | "\x1bOF"  | "\x1b[Z"
+}
+
+test "each common terminal's code for a move does that move, in play, Write and Record" {
+  terminal = each(Terminfo.all)
+  (name, sent) = each(
+    ("↑", "{terminal.arrow}A"),
+    ("↓", "{terminal.arrow}B"),
+    ("→", "{terminal.arrow}C"),
+    ("←", "{terminal.arrow}D"),
+    ("Home", "{terminal.home}"),
+    ("End", "{terminal.end}"),
+    ("Shift-Tab", "{terminal.back_tab}"),
+  )
+
+  var she = Sitting.new(App.new(7))
+  she.press(each("Enter", "m Enter Enter ↑ a Space b c d ←", "m Ctrl-T"))
+  before = she.frame.text()
+  var twin = Sitting.new(she.app)
+  she.send(sent)
+  twin.press(name)
+  expect she.frame.text() == twin.frame.text() and she.frame.text() != before
 }

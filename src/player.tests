@@ -16,7 +16,7 @@ pub fn keycaps() -> List<Keycap> {
     Keycap {
       key: :move(:word_left),
       name: "Shift-Tab",
-      sent: ["\x1b[Z", "\x1b[1;5D", "\x1b[1;3D", "\x1bb"],
+      sent: ["\x1b[Z", "\x1b\t", "\x1b[1;5D", "\x1b[1;3D", "\x1bb"],
     },
     Keycap {
       key: :move(:word_right),
