@@ -33,7 +33,7 @@ test "only the keys that are meant to reach the carets do" {
     :plain => plain + typed
     :shift => [:tab]
     :ctrl => [:left, :right, :char('a'), :char('d'), :char('e'), :char('h'), :char('w')]
-    :alt => [:left, :right, :char('b'), :char('f')]
+    :alt => [:tab, :left, :right, :char('b'), :char('f')]
     else => []
   }
 
