@@ -500,6 +500,25 @@ test "each twist is explained, and a merge comes before the others" {
   expect type_into(edit state, [sent]).contains(notice)
 }
 
+// The row below the list of her keys.
+fn notice_in(screen: Str) -> Text {
+  rows = screen.lines()
+  keys_row = rows.find_where(row => row.starts_with("  keys")) else panic("no keys are listed")
+  rows[keys_row + 1].trim()
+}
+
+test "an erasing key that both merges carets and meets a lock says both" {
+  (lines, erasing, left, notice) = each(
+    ("Ab|cdef gh/abcd|", "\x17", "A|ef gh/abcd", "Carets met, and merged. A locked letter held."),
+    ("A|bc/ab|", "\x7f", "A|c/ab", "Carets met, and merged. A locked letter held."),
+    ("ab|cdef gh/abcd|", "\x17", "|ef gh/abcd", "Carets met, and merged."),
+  )
+
+  var state = playing(puzzle_solved_by(lines, "End z"))
+  frame = frame_after(edit state, ["\x1b[A", erasing])
+  expect player.seen_board(frame) == left and notice_in(frame.text()) == notice
+}
+
 fn names_paging(screen: Str) -> Bool { screen.contains("Page Up") and screen.contains("Page Down") }
 
 // In a narrow window, the words wrap.
