@@ -519,6 +519,23 @@ test "an erasing key that both merges carets and meets a lock says both" {
   expect player.seen_board(frame) == left and notice_in(frame.text()) == notice
 }
 
+test "an erasing key's notice tells of a merge, and of a lock, just when each happened" {
+  line = List.filled_by(3, _ => copy each("a", "B", " ")).join("")
+  (first, second) = (each(0..=3), each(0..=3))
+  var state =
+    playing(puzzle_solved_by("{line[..first]}|{line[first..]}/{"c".repeat(second)}|", "z"))
+  before = player.seen_board(frame_after(edit state, ["\x1b[A"]))
+  erasing = player.keycap_named(each("Bksp", "Del", "Ctrl-W"))
+  frame = frame_after(edit state, [erasing.sent[0]])
+  after = player.seen_board(frame)
+
+  var happened = List<Text>()
+  if after.count("|") < before.count("|") { happened.push("Carets met, and merged.") }
+  without_locks = board(before.lower_ascii()).after(erasing.key)
+  if board(after).text() != without_locks.text() { happened.push("A locked letter held.") }
+  expect notice_in(frame.text()) == happened.join(" ")
+}
+
 fn names_paging(screen: Str) -> Bool { screen.contains("Page Up") and screen.contains("Page Down") }
 
 // In a narrow window, the words wrap.
