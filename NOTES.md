@@ -24,6 +24,7 @@
 - Backspace and Delete never join lines, and a caret that meets a lock stays where it is. Carets and typing pass locks freely.
 - Ctrl-W doesn't stop at a lock. The locks in its stretch stay, everything else there goes, and the caret ends just after those locks: `old caTs|` becomes `old T|`.
 - Ctrl-W never joins lines or removes one, even an empty one in Write. A character that two carets would erase goes once. If it passes a lock in play, the screen says that a locked letter held.
+- An erasing key that both merges carets and meets a lock says both. Any other key has at most one notice, and a merge comes first.
 - Esc and Tab, sent together, are Shift-Tab, as the Linux text console sends it. So Alt-Tab is too.
 - A capital is typed in lower case. Other characters and pastes are ignored.
 - A puzzle is solved when its text matches, wherever the carets are. It then takes no more keys, until she undoes one or restarts.

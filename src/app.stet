@@ -75,7 +75,7 @@ pub fn Round.press(edit self, key: Key) {
   claim game.is_press(old @game, key, @game) and @level == old @level
 
   if @game.is_solved() { return }
-  @notice = twists.of(@game.board, key).first()?.description else ""
+  @notice = twists.notice(@game.board, key)
   @game.press(key)
 }
 

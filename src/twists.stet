@@ -18,6 +18,15 @@ pub fn of(before: Board, key: Key) -> List<Twist> {
   })
 }
 
+pub const merge_at_a_lock: Text = "{Twist.merge.description} {Twist.lock.description}"
+
+// What to tell her about this key. A lock that held is always named.
+pub fn notice(before: Board, key: Key) -> Text {
+  found = of(before, key)
+  if found.has(:merge) and found.has(:lock) { return merge_at_a_lock }
+  found.first()?.description else ""
+}
+
 fn is_uneven(before: Board, move: Move) -> Bool {
   distances = before.carets.map(caret => before.destination(caret, move).column - caret.column)
   distances.min() != distances.max()
