@@ -1,4 +1,5 @@
 // The signs at the ends of a line or a goal that doesn't fit.
+import random
 import system { FakeDisk }
 import extra/tui { Frame, Style }
 import ./app { App }
@@ -70,4 +71,83 @@ test "a goal's hidden green letter is signed on the left, until Home brings it i
   expect signs(she, [3, 4]) == ["… ", "« "]
   she.press("Home")
   expect signs(she, [3, 4]) == [" …", " …"] and she.says("goal   x t h e")
+}
+
+fn sign_for(hidden: [Cell], alert: Char) -> Char {
+  if hidden.any(cell => cell.char == '┃' or cell.style.color is :red | :green) { return alert }
+  if hidden.any(cell => cell.char != ' ') { '…' } else { ' ' }
+}
+
+// Whether it's a stretch of the whole row that has the leftmost caret, with the right signs for the
+// rest.
+fn is_honest(seen: Row, whole: [Cell]) -> Bool {
+  for from in 0..=whole.size - seen.cells.size {
+    to = from + seen.cells.size
+    if whole.find_where(cell => cell.char == '┃') is some(caret) and not (from <= caret < to) {
+      continue
+    }
+
+    if whole[from..to] == seen.cells
+        and seen.left == sign_for(whole[..from], '«')
+        and seen.right == sign_for(whole[to..], '»') {
+      return true
+    }
+  }
+
+  false
+}
+
+// Compares the top of the board with what a window that's wide enough for it shows.
+fn expect_honest_rows(state: App, columns: Size) {
+  (narrow, wide) = (Sitting.new(state, (columns, 30)), Sitting.new(state, (600, 30)))
+  room = columns - if narrow.names_paging() { 11 } else { 10 }
+  for at in 2..11 {
+    (seen, whole) = (read_row(narrow.frame, at), read_row(wide.frame, at))
+    expect whole.left == ' ' and whole.right == ' ' and is_honest(seen, whole.cells)
+    if seen.right != ' ' {
+      expect seen.cells.size + 1 == room and whole.cells.size > room
+    }
+  }
+}
+
+test "each caret and each red or green letter is in view, or is signed on its side" (
+  seed: Int,
+  extra_columns: u8,
+  scrolls: Bool,
+) {
+  var rng = random.new(seed), she = Sitting.making()
+  for row in 0..3 {
+    if row > 0 { she.press("Enter") }
+    length = rng.below(fox.size + 1)
+    she.send("{fox[..length]}{"\x1b[D".repeat(rng.below(length + 1))}")
+    if rng.below(3) == 0 { she.press("Ctrl-K") }
+  }
+
+  if scrolls { she.send("\r".repeat(17) + "\x1b[A".repeat(19)) }
+  she.press("Ctrl-T")
+  names = "↑ ↓ ← Home End Tab Bksp Del Ctrl-W Space".words().list()
+  for _ in 0..rng.below(6) { she.press(names[rng.below(names.size)]) }
+
+  columns = 15 + Int(extra_columns) % 90
+  expect_honest_rows(she.app, columns)
+  she.press("Ctrl-T")
+  expect_honest_rows(she.app, columns)
+
+  she.app.open(she.app.maker.draft.to_puzzle() catch _ { return })
+  var friend = Sitting.new(she.app)
+  for _ in 0..3 {
+    friend.press(names[rng.below(names.size)])
+    expect_honest_rows(friend.app, columns)
+  }
+}
+
+test "that holds as a caret, a red letter and a green one each pass the window's edge" {
+  var she = Sitting.making()
+  she.send("abcdefghijkl{each("", "\x1b[H")}\rabcdefgh")
+  she.press(each("Ctrl-T ↑ Bksp x", "Ctrl-T End Bksp x y", "Ctrl-T Home Del x"))
+  for columns in 15..42 {
+    expect_honest_rows(she.app, columns)
+    she.press("Ctrl-T")
+    expect_honest_rows(she.app, columns)
+  }
 }
