@@ -18,6 +18,7 @@
 15. **Ctrl-W is one key.** It counts once, and one Ctrl-Z brings back all that it erased.
 16. **If I save a puzzle with Ctrl-W in its solution, my friend can open it and win it with those keys.**
 17. **No single press of a key throws away an unsaved draft.**
+18. **On each line that I can see, every caret and every red or green letter is either in view, or signed on the side where it's hidden.**
 
 ## Other rules
 - Up and Down are how carets come to share a line and meet. They keep a caret's column, or go to the end of a shorter line. They don't remember an earlier column.
@@ -37,6 +38,7 @@
 - Ctrl-Z does nothing in the menu, and never suspends the program.
 - Hints wrap onto as many as three rows at 80 by 24, and pressed keys have one. A list that doesn't fit shows its latest keys, after an ellipsis.
 - A line has no red or green marks if its length times its goal's is over 250,000.
+- A line and its goal each have their own signs. The left one stands in the margin. The right one takes the row's last cell, and what it covers counts as hidden. Neither covers the leftmost caret, and a side that hides only the gap beside a letter has none.
 - There's no scrollbar, since only a caret may look like one. The bars in the menu's title are pictures of carets.
 - When any line or goal, or any of the menu's levels, is scrolled out of sight, the screen names Page Up and Page Down.
 - The heading and the help keep their rows. If the rest has no room for a line and its goal, and for those keys' names where they're needed, the screen says that the window is too small. So does a menu with no room for a level. Keys still work.

@@ -36,6 +36,13 @@ A file may have at most 65,536 bytes, 20 lines, 200 characters in a line or a go
 
 Red letters have to go, and the green ones in a goal have to be typed. Locked letters are underlined, on yellow.
 
+In play and in the maker, a line or a goal that doesn't fit has a sign on each side where it's cut:
+
+| Sign | What's hidden on that side |
+|-|-|
+| `…` | Only letters and spaces that aren't marked |
+| `«` or `»`, in reverse video | A caret, or a red or green letter |
+
 *Par* is the length of the puzzle's recorded solution, and can sometimes be beaten. A solution scores 100 × (par − hints) ÷ keys, rounded down. 60 points earn two stars, and 100 earn three.
 
 The game keeps a list of common English slurs and obscenities, in src/rude_words.stet, and builds no puzzle that has one as a whole word. It's only a list, so a rude word that isn't on it can still turn up. What you type, and a friend's file, aren't filtered.

@@ -3,6 +3,7 @@
 import extra/term_ui as ui
 import extra/tui { Run, Style }
 import ./board { Board, Glyph, Letter }
+import ./signs { Content }
 import ./small_window
 
 const caret_style = Style { color: :cyan, bold: true }
@@ -11,14 +12,17 @@ const extra_style = Style { color: :red, bold: true }
 const missing_style = Style { color: :green, bold: true, reverse: true }
 const done_style = Style { color: :green, bold: true }
 const goal_style = Style { dim: true }
+const alert_style = Style { color: :magenta, bold: true, reverse: true }
 
-// The width of the words at the left of each line.
+const caret_bar = "┃"
+
+// The width of the words at the left of each line, with one cell for a sign.
 const margin = 6
 
 // A line has a row, and so does its goal.
 const rows_with_goal = 2
 
-// Any narrower, and the ellipsis of a line that's cut short could cover its caret.
+// Any narrower, and the sign of a line that's cut short could cover its caret.
 const least_width = 4
 
 // Marking compares each letter with each of the goal's, on every key. So a line that's far longer
@@ -28,36 +32,41 @@ const most_pairs_compared = 500 * 500
 // The columns of a line's letters that have to go, and of its goal's that have to be typed.
 data Mistakes { extra: Set<Size> = Set(), missing: Set<Size> = Set() }
 
+// The cells for a line's letters. A line slides to fit in `width`, whether or not there's a
+// scrollbar, and `spare` is that bar's width while there's none.
+data Room { width: Size, spare: Size }
+
 // The line that she's writing, which comes into view whenever `keys_seen` changes.
 pub data Chosen { row: Size, keys_seen: Size }
 
 pub fn show(current: Board, goal: [List<Glyph>]) {
   require goal.size == current.lines.size
 
-  lay_out(goal.size, rows_with_goal, (row, width) => show_line(current, row, goal[row], width))
+  lay_out(goal.size, rows_with_goal, (row, room) => show_line(current, row, goal[row], room))
 }
 
 // As in play, but with a mark beside the line that she's writing.
 pub fn show_written(start: Board, goal: [List<Glyph>], chosen: Chosen) {
   require goal.size == start.lines.size
 
-  lay_out(goal.size, rows_with_goal, chosen, (row, width) => {
-    show_line(start, row, goal[row], width, is_chosen: row == chosen.row)
+  lay_out(goal.size, rows_with_goal, chosen, (row, room) => {
+    show_line(start, row, goal[row], room, is_chosen: row == chosen.row)
   })
 }
 
 pub fn show_without_goal(current: Board) {
-  lay_out(current.lines.size, 1, (row, width) => {
-    show_row([], line_runs(current, row, Mistakes {}), scroll_offset(current, row, [], width))
+  lay_out(current.lines.size, 1, (row, room) => {
+    offset = scroll_offset(current, row, [], room.width)
+    show_row([], line_runs(current, row, Mistakes {}), offset, room)
   })
 }
 
-// Fits the lines in the window. `show_one` is given a line's row, and the width for its letters.
+// Fits the lines in the window. `show_one` is given a line's row, and the room for its letters.
 fn lay_out(
   line_count: Size,
   rows_per_line: Size,
   chosen: Chosen? = none,
-  show_one: fn(Size, Size),
+  show_one: fn(Size, Room),
 ) {
   ui.with_size((columns, rows) => {
     width = columns - margin - small_window.bar_width
@@ -67,14 +76,17 @@ fn lay_out(
       small_window.show_too_small()
     } else if spare_rows < 0 {
       small_window.hide_bar(page_rows)
-      scroll_page(page_rows, chosen, () => for row in 0..line_count { show_one(row, width) })
+      scroll_page(page_rows, chosen, () => {
+        for row in 0..line_count { show_one(row, Room { width, spare: 0 }) }
+      })
+
       small_window.show_help(columns)
     } else {
       // Spare rows go above and below the lines first, and then between them.
       padding = if spare_rows >= 2 { 1 } else { 0 }
       gap = if spare_rows > line_count { 1 } else { 0 }
       ui.column(gap: gap, padding: (0, padding), () => {
-        for row in 0..line_count { show_one(row, width) }
+        for row in 0..line_count { show_one(row, Room { width, spare: small_window.bar_width }) }
       })
     }
   })
@@ -94,10 +106,10 @@ fn scroll_page(page_rows: Size, chosen: Chosen?, show_lines: fn()) {
   })
 }
 
-fn show_line(current: Board, row: Size, goal: [Glyph], width: Size, is_chosen: Bool = false) {
+fn show_line(current: Board, row: Size, goal: [Glyph], room: Room, is_chosen: Bool = false) {
   line = current.lines[row]
   mistakes = find_mistakes(line, goal)
-  first_column = scroll_offset(current, row, goal, width)
+  offset = scroll_offset(current, row, goal, room.width)
   marks: List<Run> = [
     Run { text: if is_chosen { ">  " } else { "   " }, style: caret_style },
     Run {
@@ -107,8 +119,8 @@ fn show_line(current: Board, row: Size, goal: [Glyph], width: Size, is_chosen: B
   ]
 
   ui.column(() => {
-    show_row(marks, line_runs(current, row, mistakes), first_column)
-    show_row([Run { text: "goal", style: goal_style }], goal_runs(goal, mistakes), first_column)
+    show_row(marks, line_runs(current, row, mistakes), offset, room)
+    show_row([Run { text: "goal", style: goal_style }], goal_runs(goal, mistakes), offset, room)
   })
 }
 
@@ -119,11 +131,31 @@ pub fn show_lock_legend() {
   )
 }
 
-fn show_row(take title: List<Run>, take runs: List<Run>, first_column: Size) {
+// Each of the runs is one cell.
+fn show_row(take title: List<Run>, runs: [Run], offset: Size, room: Room) {
+  sight = signs.sight(runs.map(content_of), offset, room.width + room.spare)
+  var shown: List<Run> = [sign(sight.left, "«")]
+  shown.extend(runs[sight.from..sight.to])
+  if sight.right is not :blank { shown.push(sign(sight.right, "»")) }
+
   ui.row(() => {
-    ui.styled_text(title, wraps: false, width: :fixed(margin))
-    ui.styled_text(runs, wraps: false, width: :fill, first_column: first_column)
+    ui.styled_text(title, wraps: false, width: :fixed(margin - 1))
+    ui.styled_text(shown, wraps: false, width: :fill)
   })
+}
+
+fn content_of(cell: Run) -> Content {
+  if cell.text == " " { return :blank }
+  is_mistake = cell.style == extra_style or cell.style == missing_style
+  if is_mistake or cell.text == caret_bar { :notable } else { :plain }
+}
+
+fn sign(hidden: Content, arrow: Str) -> Run {
+  match hidden {
+    :blank => Run { text: " " }
+    :plain => Run { text: "…", style: goal_style }
+    :notable => Run { text: arrow, style: alert_style }
+  }
 }
 
 // If a line or its goal is too long for the screen, they slide left to keep its first caret in
@@ -188,7 +220,7 @@ fn line_runs(current: Board, row: Size, mistakes: Mistakes) -> List<Run> {
   var runs = List<Run>()
   for column in 0..=line.size {
     runs.push(Run {
-      text: if current.has_caret(row, column) { "┃" } else { " " },
+      text: if current.has_caret(row, column) { caret_bar } else { " " },
       style: caret_style,
     })
 

@@ -97,9 +97,10 @@ fn is_honest(seen: Row, whole: [Cell]) -> Bool {
   false
 }
 
-// Compares the top of the board with what a window that's wide enough for it shows.
+// Compares the top of the board with what a window that's wide enough for it shows. At this height,
+// both put three lines, or twenty, in the same rows.
 fn expect_honest_rows(state: App, columns: Size) {
-  (narrow, wide) = (Sitting.new(state, (columns, 30)), Sitting.new(state, (600, 30)))
+  (narrow, wide) = (Sitting.new(state, (columns, 25)), Sitting.new(state, (600, 25)))
   room = columns - if narrow.names_paging() { 11 } else { 10 }
   for at in 2..11 {
     (seen, whole) = (read_row(narrow.frame, at), read_row(wide.frame, at))
@@ -149,5 +150,16 @@ test "that holds as a caret, a red letter and a green one each pass the window's
     expect_honest_rows(she.app, columns)
     she.press("Ctrl-T")
     expect_honest_rows(she.app, columns)
+  }
+}
+
+test "the sign for a caret or a mistake stands out without color, and an ellipsis doesn't" {
+  var she = Sitting.making()
+  she.send(fox)
+  she.press("Ctrl-T Home x End x Ctrl-T")
+  for (name, sign) in [("End", "«"), ("Home", "»")] {
+    she.press(name)
+    runs = she.frame.runs()[3..5].join([])
+    expect runs.filter(run => run.style.reverse and run.text != "x").map(run => run.text) == [sign]
   }
 }
