@@ -31,3 +31,90 @@ test "at 40 by 24, a Knot opens with all its lines and goals" {
   she.resize((40, 24))
   expect she.lines() == lines and she.goals() == goals and lines.count("|") == 5
 }
+
+// A friend's puzzle is on the screen, and she has an unsaved draft.
+fn after(names: Str) -> Sitting {
+  start = samples.board("A|bc/ab|")
+  solution = List.filled(499, Key.move(:end)) + [Key.change(:insert('z'))]
+  var state = App.new(7)
+  state.open(Puzzle.new(start, start.after_all(solution).text(), solution))
+  var she = Sitting.new(state)
+  she.press("Esc m a Enter Esc Esc {names}")
+  she
+}
+
+const once_solved: List<Text> = ["Enter go on", "Ctrl-S save it for a friend"]
+const in_play = "ctrl+z undo  ctrl+r restart  ? hint  ctrl+s save  ctrl+n new  escape menu"
+const in_write = "ctrl+t stage  ctrl+k lock  ctrl+z undo  ctrl+s save  ctrl+n new  escape menu"
+const in_record = "ctrl+t stage  ctrl+r wipe  ctrl+z undo  ctrl+s save  ctrl+n new  escape menu"
+
+test "in any window of 40 columns or more, the heading's counts and par are whole" {
+  (names, counts) = each(
+    ("", "2 carets 0 keys, par 500"),
+    (" ←".repeat(1000), "2 carets 1000 keys, par 500"),
+    ("Esc End Enter", "5 carets 0 keys, par 15"),
+    ("Esc m Ctrl-T" + " ←".repeat(500), "500 keys"),
+  )
+
+  var she = after(names)
+  for columns in 40..=90 {
+    for rows in [5, 24] {
+      she.resize((columns, rows))
+      expect she.heading().ends_with(counts)
+    }
+  }
+}
+
+test "in any window from 40 by 24, each key at the foot is on one row with all of its action" {
+  (names, entries, shortcuts) = each(
+    ("", legend, in_play),
+    ("End z", once_solved, in_play),
+    ("Esc m", legend, in_write),
+    ("Esc m Ctrl-T", legend, in_record),
+  )
+
+  var she = after("{names} {each("", "Ctrl-C")}")
+  for columns in 40..=90 {
+    she.resize((columns, 24))
+    expect entries.filter(entry => not she.says(entry)) == []
+    expect shortcuts.split_text("  ").filter(entry => not she.says(entry)) == []
+  }
+}
+
+test "in any window from 40 by 24, a warning, a merge at a lock and her score are whole" {
+  (names, message) = each(
+    ("Ctrl-C", "Unsaved draft. Press Ctrl-C again to quit."),
+    ("Esc Ctrl-C", "Unsaved draft. Press Ctrl-C again to quit."),
+    ("Esc m Ctrl-C", "Unsaved draft. Press Ctrl-C again to quit."),
+    ("Esc q", "Unsaved draft. Press q again to quit."),
+    ("Esc m Ctrl-N", "Unsaved draft. Press Ctrl-N again to discard it."),
+    ("↑ Bksp", "Carets met, and merged. A locked letter held."),
+    ("End z", "Solved 498 under par: 25000 points"),
+  )
+
+  var she = after(names)
+  for columns in 40..=90 {
+    she.resize((columns, 24))
+    expect she.frame.text().words().list().join(" ").contains(message)
+  }
+}
+
+test "the foot leaves the lines their room in a short window, however narrow" {
+  (names, shortcuts, board_rows) = each(
+    ("", in_play, 4),
+    ("↑ Bksp", in_play, 4),
+    ("End z Ctrl-C", in_play, 4),
+    ("Esc m Ctrl-N", in_write, 4),
+    ("Esc m Ctrl-T Ctrl-C", in_record, 2),
+  )
+
+  var she = after(names)
+  for columns in 15..=90 {
+    // The heading and the legend each have two rows, and her keys and a notice each have one.
+    least_rows = 6 + board_rows + tui.wrap([Run { text: shortcuts }], columns - 4).size
+    for rows in least_rows..=25 {
+      she.resize((columns, rows))
+      expect she.says("┃") and not she.names_paging() and not she.says_too_small()
+    }
+  }
+}
