@@ -18,7 +18,7 @@ Here Tab takes each caret to the end of its own word, and one Backspace mends bo
     tmp/main carets-1.json           # play a puzzle that was saved with Ctrl-S
     tmp/main --edit carets-1.json    # open it in the maker
 
-Install it as `carets`. Every level fits in 80 by 24. In a shorter window, Page Up and Page Down scroll, and in a narrower one, a long line slides to follow its leftmost caret. If there's no room for a line and its goal, the screen says so.
+Install it as `carets`. Every level fits in 80 by 24. In a shorter window, Page Up and Page Down scroll, and in a narrower one, a long line slides to follow its leftmost caret. Down to 40 by 24, the counts, par and the list of keys at the foot stay whole. If there's no room for a line and its goal, the screen says so.
 
 | Keys | At every caret |
 |-|-|

@@ -124,11 +124,8 @@ fn show_line(current: Board, row: Size, goal: [Glyph], room: Room, is_chosen: Bo
   })
 }
 
-pub fn show_lock_legend() {
-  ui.styled_text(
-    [glyph_run('x', locked_style), Run { text: " locked", style: goal_style }],
-    wraps: false,
-  )
+pub fn lock_legend() -> List<Run> {
+  [glyph_run('x', locked_style), Run { text: " locked", style: goal_style }]
 }
 
 // Each of the runs is one cell.

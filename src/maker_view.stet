@@ -3,12 +3,13 @@ import extra/term_ui as ui
 import extra/tui { Style }
 import ./board_view { Chosen }
 import ./draft { Draft }
+import ./foot { Foot, notice_style }
 import ./keyboard
 import ./maker { Maker, Stage }
 import ./puzzle_file
-import ./screen_parts { muted, show_keys, show_legend, title_style }
+import ./screen_parts { muted, show_keys, title_style }
 
-pub fn show(edit state: Maker) {
+pub fn show(edit state: Maker, footer: Foot) {
   ui.intercept_keys(event => {
     // A move or an edit is acted on once, and no other event changes the draft here.
     claim if event is :key(pressed, mods) and keyboard.caret_key(pressed, mods) is some(key) {
@@ -25,23 +26,36 @@ pub fn show(edit state: Maker) {
 
   show_heading(state)
   ui.with_size((columns, rows) => show_draft(state, columns, rows))
-  ui.label(state.warned_of?.warning else state.notice, style: Style { color: :yellow })
-  show_legend()
+  if state.warned_of is some(way) {
+    footer.show_text(way.warning)
+  } else {
+    ui.label(state.notice, style: notice_style)
+  }
+
+  footer.show_legend()
+  footer.show_shortcuts([
+    ("ctrl+t", "stage"),
+    if state.stage is :write { ("ctrl+k", "lock") } else { ("ctrl+r", "wipe") },
+    ("ctrl+z", "undo"),
+    ("ctrl+s", "save"),
+    ("ctrl+n", "new"),
+    ("escape", "menu"),
+  ])
   handle_shortcuts(edit state)
 }
 
 fn handle_shortcuts(edit state: Maker) {
-  if ui.is_pressed(:char('t'), mods: :ctrl, help: "stage") { state.switch_stage() }
+  if ui.is_pressed(:char('t'), mods: :ctrl) { state.switch_stage() }
   if state.stage is :write {
     if ui.is_pressed(:enter) { state.write(:add_line) }
-    if ui.is_pressed(:char('k'), mods: :ctrl, help: "lock") { state.write(:toggle_lock) }
-  } else if ui.is_pressed(:char('r'), mods: :ctrl, help: "wipe") {
+    if ui.is_pressed(:char('k'), mods: :ctrl) { state.write(:toggle_lock) }
+  } else if ui.is_pressed(:char('r'), mods: :ctrl) {
     state.clear_keys()
   }
 
-  if ui.is_pressed(:char('z'), mods: :ctrl, help: "undo") { state.undo() }
-  if ui.is_pressed(:char('s'), mods: :ctrl, help: "save") { state.notice = save(edit state.draft) }
-  if ui.is_pressed(:char('n'), mods: :ctrl, help: "new") and state.ask_to_discard(:start_blank) {
+  if ui.is_pressed(:char('z'), mods: :ctrl) { state.undo() }
+  if ui.is_pressed(:char('s'), mods: :ctrl) { state.notice = save(edit state.draft) }
+  if ui.is_pressed(:char('n'), mods: :ctrl) and state.ask_to_discard(:start_blank) {
     state = Maker.blank()
   }
 }

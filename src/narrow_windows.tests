@@ -51,7 +51,7 @@ const in_record = "ctrl+t stage  ctrl+r wipe  ctrl+z undo  ctrl+s save  ctrl+n n
 test "in any window of 40 columns or more, the heading's counts and par are whole" {
   (names, counts) = each(
     ("", "2 carets 0 keys, par 500"),
-    (" ←".repeat(1000), "2 carets 1000 keys, par 500"),
+    (" ←".repeat(1000), "2 carets 1,000 keys, par 500"),
     ("Esc End Enter", "5 carets 0 keys, par 15"),
     ("Esc m Ctrl-T" + " ←".repeat(500), "500 keys"),
   )
@@ -89,7 +89,7 @@ test "in any window from 40 by 24, a warning, a merge at a lock and her score ar
     ("Esc q", "Unsaved draft. Press q again to quit."),
     ("Esc m Ctrl-N", "Unsaved draft. Press Ctrl-N again to discard it."),
     ("↑ Bksp", "Carets met, and merged. A locked letter held."),
-    ("End z", "Solved 498 under par: 25000 points"),
+    ("End z", "Solved 498 under par: 25,000 points"),
   )
 
   var she = after(names)

@@ -1,9 +1,8 @@
-// The styles, the list of keys and the legend that the screens share.
+// The styles and the list of keys that the screens share.
 import extra/term_ui as ui
-import extra/tui { Run, Style }
+import extra/tui { Style }
 import unicode/wrapping
 import ./board { Key }
-import ./board_view
 import ./keyboard
 
 pub const title_style = Style { color: :cyan, bold: true }
@@ -30,26 +29,4 @@ pub fn show_keys(title: Str, keys: [Key], columns: Size, max_rows: Size) {
 
 fn wrap(names: [Text], width: Size) -> List<Text> {
   wrapping.at_spaces(names.join(" "), F64(width), name => F64(name.char_count()))
-}
-
-pub fn show_legend() {
-  show_pairs([
-    ("← →", "step"),
-    ("Home End", "line ends"),
-    ("Shift-Tab Tab", "words"),
-    ("↑ ↓", "lines"),
-  ])
-  ui.row(gap: 3, () => {
-    show_pairs([("a-z Space", "type"), ("Backspace Delete", "erase"), ("Ctrl-W", "erase word")])
-    board_view.show_lock_legend()
-  })
-}
-
-pub fn show_pairs(pairs: [(Str, Str)]) {
-  ui.row(
-    gap: 3,
-    () => for (keys, action) in pairs {
-      ui.styled_text([Run { text: keys }, Run { text: " {action}", style: muted }], wraps: false)
-    },
-  )
 }

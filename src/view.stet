@@ -4,6 +4,7 @@ import extra/tui { Style }
 import ./app { App, Round }
 import ./board { Key }
 import ./board_view
+import ./foot { Foot, notice_style }
 import ./game { Game }
 import ./keyboard
 import ./levels { Level }
@@ -11,8 +12,9 @@ import ./maker { Discard, Maker }
 import ./maker_view
 import ./puzzle_file
 import ./score
-import ./screen_parts { muted, show_keys, show_legend, show_pairs, title_style }
+import ./screen_parts { muted, show_keys, title_style }
 import ./small_window
+import ./twists
 
 // The menu's title, a row of its text and one level, with blank rows around them.
 const least_menu_rows = 7
@@ -26,22 +28,21 @@ pub fn show(edit state: App) {
   }
 
   end_warning_at_other_keys(edit state.maker)
-  ui.column(height: :fill, padding: (2, 0), () => {
+  ui.with_size((columns, rows) => ui.column(height: :fill, padding: (foot.side_padding, 0), () => {
+    footer = Foot.new(columns, rows)
     match state.screen {
-      :menu => show_menu(edit state)
+      :menu => show_menu(edit state, footer)
       :round => if edit state.round is some(round) {
-        show_round(edit round, state.maker.warned_of)
+        show_round(edit round, state.maker.warned_of, footer)
         is_solved = round.game.is_solved()
         handle_leaving(edit state, is_solved)
       }
       :maker => {
-        maker_view.show(edit state.maker)
+        maker_view.show(edit state.maker, footer)
         if ui.is_pressed(:escape, help: "menu") { state.screen = :menu }
       }
     }
-
-    ui.key_help()
-  })
+  }))
 
   // The library quits at a Ctrl-C that nothing takes, so this takes only one that has to warn her.
   ui.intercept_keys(
@@ -63,7 +64,7 @@ fn end_warning_at_other_keys(edit state: Maker) {
   })
 }
 
-fn show_menu(edit state: App) {
+fn show_menu(edit state: App, footer: Foot) {
   ui.with_size((columns, rows) => ui.column(height: :fill, gap: 1, padding: (0, 1), () => {
     ui.label("C A R┃E T S   I┃N   L O C K┃S T E P", style: title_style)
     ui.text(
@@ -90,7 +91,8 @@ fn show_menu(edit state: App) {
     }
   }))
 
-  if state.maker.warned_of is some(way) { ui.label(way.warning, style: Style { color: :yellow }) }
+  if state.maker.warned_of is some(way) { footer.show_text(way.warning) }
+  ui.key_help()
 
   if ui.is_pressed(:enter, help: "play") { state.deal() }
   if state.round is not none and ui.is_pressed(:escape, help: "back to the puzzle") {
@@ -104,7 +106,7 @@ fn show_menu(edit state: App) {
   _ = ui.is_pressed(:char('z'), mods: :ctrl)
 }
 
-fn show_round(edit round: Round, warned_of: Discard?) {
+fn show_round(edit round: Round, warned_of: Discard?, footer: Foot) {
   // Whatever state the round is in, the screen listens for these keys and acts on them.
   claim ui.intercept_keys called
   claim ui.is_pressed(:char('z'), :ctrl) called
@@ -143,13 +145,12 @@ fn show_round(edit round: Round, warned_of: Discard?) {
     show_keys("keys", round.game.keys, columns, max_rows: 1)
   })
 
-  ui.label(warned_of?.warning else round.notice, style: Style { color: :yellow })
-  if round.game.points() is some(points) { show_result(round.game, points) } else { show_legend() }
+  show_foot(round, warned_of, footer)
 
-  if ui.is_pressed(:char('z'), mods: :ctrl, help: "undo") { round.undo() }
-  if ui.is_pressed(:char('r'), mods: :ctrl, help: "restart") { round.restart() }
-  if ui.is_pressed(:char('?'), help: "hint") { round.game.take_hint() }
-  if ui.is_pressed(:char('s'), mods: :ctrl, help: "save") { round.notice = save(round.game) }
+  if ui.is_pressed(:char('z'), mods: :ctrl) { round.undo() }
+  if ui.is_pressed(:char('r'), mods: :ctrl) { round.restart() }
+  if ui.is_pressed(:char('?')) { round.game.take_hint() }
+  if ui.is_pressed(:char('s'), mods: :ctrl) { round.notice = save(round.game) }
 }
 
 // Returns what to tell the player.
@@ -163,8 +164,8 @@ fn save(played: Game) -> Text {
 
 fn handle_leaving(edit state: App, is_solved: Bool) {
   if is_solved and ui.is_pressed(:enter) { state.advance() }
-  if ui.is_pressed(:char('n'), mods: :ctrl, help: "new") { state.deal() }
-  if ui.is_pressed(:escape, help: "menu") { state.screen = :menu }
+  if ui.is_pressed(:char('n'), mods: :ctrl) { state.deal() }
+  if ui.is_pressed(:escape) { state.screen = :menu }
 }
 
 fn show_heading(round: Round) {
@@ -172,8 +173,7 @@ fn show_heading(round: Round) {
   is_over_par = played.keys.size > played.puzzle.par()
   title = round.level.map(level => "{Int(level) + 1}  {level.title}") else "A friend's puzzle"
   ui.row(gap: 3, () => {
-    ui.label(title, style: title_style)
-    ui.spacer()
+    ui.label(title, style: title_style, width: :fill)
     ui.label(played.board.carets.size.with_noun("caret", "carets"))
     ui.label(
       "{played.keys.size.with_noun("key", "keys")}, par {played.puzzle.par()}",
@@ -184,13 +184,38 @@ fn show_heading(round: Round) {
   ui.label(round.level?.lesson else Level.lockstep.lesson, style: muted)
 }
 
-fn show_result(played: Game, points: Int) {
+fn show_foot(round: Round, warned_of: Discard?, footer: Foot) {
+  if warned_of is some(way) {
+    footer.show_text(way.warning)
+  } else if round.notice == twists.merge_at_a_lock {
+    footer.show_text(round.notice)
+  } else {
+    ui.label(round.notice, style: notice_style)
+  }
+
+  if round.game.points() is some(points) {
+    show_result(round.game, points, footer)
+  } else {
+    footer.show_legend()
+  }
+
+  footer.show_shortcuts([
+    ("ctrl+z", "undo"),
+    ("ctrl+r", "restart"),
+    ("?", "hint"),
+    ("ctrl+s", "save"),
+    ("ctrl+n", "new"),
+    ("escape", "menu"),
+  ])
+}
+
+fn show_result(played: Game, points: Int, footer: Foot) {
   verdict = against_par(played.keys.size - played.puzzle.par())
-  ui.label(
+  footer.show_text(
     "{score.stars(points)}  Solved {verdict}: {points.with_noun("point", "points")}",
     style: Style { color: :green, bold: true },
   )
-  show_pairs([("Enter", "go on"), ("Ctrl-S", "save it for a friend")])
+  footer.show_pairs([("Enter", "go on"), ("Ctrl-S", "save it for a friend")])
 }
 
 fn against_par(extra_keys: Int) -> Text {

@@ -1,0 +1,66 @@
+// The notices and the names of the keys, at the foot of the screen.
+import extra/term_ui as ui
+import extra/tui { Run, Style }
+import ./board_view
+import ./screen_parts { muted }
+
+pub const notice_style = Style { color: :yellow }
+
+// The blank columns on each side of the screen.
+pub const side_padding = 2
+
+pub type Foot { width: Size, wraps: Bool }
+
+// In a window under 40 by 24, the foot is cut short, so that it takes no more rows from the lines.
+pub fn Foot.new(window_columns: Size, window_rows: Size) -> Foot {
+  Foot {
+    width: max(window_columns - 2 * side_padding, 0),
+    wraps: window_columns >= 40 and window_rows >= 24,
+  }
+}
+
+pub fn Foot.show_text(self, message: Str, style: Style = notice_style) {
+  ui.styled_text([Run { text: message, style }], wraps: @wraps)
+}
+
+pub fn Foot.show_legend(self) {
+  @show_pairs([
+    ("← →", "step"),
+    ("Home End", "line ends"),
+    ("Shift-Tab Tab", "words"),
+    ("↑ ↓", "lines"),
+  ])
+  edits = entries([("a-z Space", "type"), ("Backspace Delete", "erase"), ("Ctrl-W", "erase word")])
+  @show_entries(edits + [board_view.lock_legend()], gap: "   ")
+}
+
+pub fn Foot.show_pairs(self, pairs: [(Str, Str)]) { @show_entries(entries(pairs), gap: "   ") }
+
+// This stands in for `ui.key_help`, which may wrap between a key and its action.
+pub fn Foot.show_shortcuts(self, pairs: [(Str, Str)]) {
+  if @wraps {
+    @show_entries(entries(pairs), gap: "  ")
+  } else {
+    ui.styled_text(entries(pairs).join([Run { text: "  " }]))
+  }
+}
+
+fn entries(pairs: [(Str, Str)]) -> List<List<Run>> {
+  pairs.map(((keys, action)) => [Run { text: keys }, Run { text: " {action}", style: muted }])
+}
+
+// It wraps only between entries.
+fn Foot.show_entries(self, listed: [List<Run>], gap: Str) {
+  var rows = List<List<Run>>()
+  for entry in listed {
+    if edit rows.last() is some(row)
+        and (not @wraps or tui.row_width(row) + gap.size + tui.row_width(entry) <= @width) {
+      row.push(Run { text: gap })
+      row.extend(entry)
+    } else {
+      rows.push(entry)
+    }
+  }
+
+  for row in take rows { ui.styled_text(row, wraps: false) }
+}
