@@ -36,6 +36,23 @@ test "the goal follows a lock, and undo in one stage leaves the other alone" {
   expect she.lines() == "|sleepyy cats/|redd foxes" and player.listed(she.frame, "keys") == ["Tab"]
 }
 
+test "Write's goal comes from all 500 recorded keys" {
+  var she = recording("abc|")
+  she.press("← → ".repeat(249) + "← Bksp Ctrl-T")
+  expect she.heading() == "Write 500 keys" and she.goals() == "ac"
+}
+
+test "Write's goal follows the last recorded key, however many came before it" {
+  var she = recording("abc|")
+  for _ in 0..250 {
+    for (name, goal) in [("x", "abcx"), ("Bksp", "abc")] {
+      she.press("{name} Ctrl-T")
+      expect she.goals() == goal
+      she.press("Ctrl-T")
+    }
+  }
+}
+
 test "carets that merge in Record stay apart in Write, and undo brings them back" {
   var she = Sitting.making()
   she.press("a b Enter c ↑ ←")
