@@ -170,6 +170,14 @@ test "she can page away from the current line, and any other key brings it back"
   expect is_writing(she, 't')
 }
 
+test "Page Up pages as usual when it ends a warning, even one that wraps" {
+  var she = lettered(twenty, (each(40, 48, 80), 24))
+  she.press("PageUp")
+  paged = she.frame.text()
+  she.press("{each("Ctrl-C", "Ctrl-N")} PageUp")
+  expect she.frame.text() == paged
+}
+
 test "undo scrolls to the line that it makes current" {
   var she = lettered(twenty)
   she.press("x" + " ↑".repeat(19) + " Ctrl-Z")
