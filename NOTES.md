@@ -42,7 +42,7 @@
 - There's no scrollbar, since only a caret may look like one. The bars in the menu's title are pictures of carets.
 - When any line or goal, or any of the menu's levels, is scrolled out of sight, the screen names Page Up and Page Down.
 - From 40 columns up, the heading's counts of carets and keys, and par, are whole. The title gives way.
-- From 40 by 24 up, the keys at the foot wrap between their entries, in play and in the maker. Warnings about an unsaved draft, the notice of a merge at a lock and her score wrap too. Other notices keep to one row, and may be cut. A smaller window gives the foot no more rows for any of that.
+- From 40 by 24 up, the keys at the foot wrap between their entries, in play and in the maker. Warnings about an unsaved draft, the notice of a merge at a lock and her score wrap too. Where a warning would need two rows, play and the maker always keep both. Other notices keep to one row, and may be cut. A smaller window gives the foot no more rows for any of that.
 - The heading and the help keep their rows. If the rest has no room for a line and its goal, and for those keys' names where they're needed, the screen says that the window is too small. So does a menu with no room for a level. Keys still work.
 - In play, Ctrl-S saves the puzzle as it began, in the first free name of carets-1.json, carets-2.json and so on. If the solution on her screen beats par, it becomes the recorded one, so her friend has to match it.
 - In a file, `|` is a caret, a capital is a locked letter and `_` is a locked space. The solution is in base64, which hides it only from a glance.

@@ -2,9 +2,11 @@
 import extra/term_ui as ui
 import extra/tui { Run, Style }
 import ./board_view
+import ./maker { Discard }
 import ./screen_parts { muted }
+import ./twists
 
-pub const notice_style = Style { color: :yellow }
+const notice_style = Style { color: :yellow }
 
 // The blank columns on each side of the screen.
 pub const side_padding = 2
@@ -21,6 +23,21 @@ pub fn Foot.new(window_columns: Size, window_rows: Size) -> Foot {
 
 pub fn Foot.show_text(self, message: Str, style: Style = notice_style) {
   ui.styled_text([Run { text: message, style }], wraps: @wraps)
+}
+
+// It keeps rows for the longest message that wraps, so that the lines don't move as one comes and
+// goes.
+pub fn Foot.show_notice(self, warned_of: Discard?, notice: Str) {
+  message = warned_of?.warning else notice
+  wrapped = Discard.all.map(way => copy way.warning) + [twists.merge_at_a_lock]
+  var rows = 1
+  if @wraps {
+    for text in wrapped { rows = max(rows, tui.wrap([Run { text }], @width).size) }
+  }
+
+  ui.column(height: :fixed(rows), () => {
+    if wrapped.has(message) { @show_text(message) } else { ui.label(message, style: notice_style) }
+  })
 }
 
 pub fn Foot.show_legend(self) {

@@ -3,7 +3,7 @@ import extra/term_ui as ui
 import extra/tui { Style }
 import ./board_view { Chosen }
 import ./draft { Draft }
-import ./foot { Foot, notice_style }
+import ./foot { Foot }
 import ./keyboard
 import ./maker { Maker, Stage }
 import ./puzzle_file
@@ -26,12 +26,7 @@ pub fn show(edit state: Maker, footer: Foot) {
 
   show_heading(state)
   ui.with_size((columns, rows) => show_draft(state, columns, rows))
-  if state.warned_of is some(way) {
-    footer.show_text(way.warning)
-  } else {
-    ui.label(state.notice, style: notice_style)
-  }
-
+  footer.show_notice(state.warned_of, state.notice)
   footer.show_legend()
   footer.show_shortcuts([
     ("ctrl+t", "stage"),

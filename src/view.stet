@@ -4,7 +4,7 @@ import extra/tui { Style }
 import ./app { App, Round }
 import ./board { Key }
 import ./board_view
-import ./foot { Foot, notice_style }
+import ./foot { Foot }
 import ./game { Game }
 import ./keyboard
 import ./levels { Level }
@@ -185,14 +185,7 @@ fn show_heading(round: Round) {
 }
 
 fn show_foot(round: Round, warned_of: Discard?, footer: Foot) {
-  if warned_of is some(way) {
-    footer.show_text(way.warning)
-  } else if round.notice == twists.merge_at_a_lock {
-    footer.show_text(round.notice)
-  } else {
-    ui.label(round.notice, style: notice_style)
-  }
-
+  footer.show_notice(warned_of, round.notice)
   if round.game.points() is some(points) {
     show_result(round.game, points, footer)
   } else {
