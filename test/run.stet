@@ -92,7 +92,9 @@ fn main() {
     ("", "Write"),
     ("\x0e", "0 keys"),
     ("sleepyy cats\x1b[H\rredd foxes\x0b\x1b[H\x14", "Record"),
-    ("\t\x7fx\x1a\x13", "carets-2.json, par 2"),
+    ("\x03", "Press Ctrl-C again"),
+    ("\x1b\t", "keys   Shift-Tab"),
+    ("\x1a\t\x7fx\x1a\x13", "carets-2.json, par 2"),
   ])
 
   io.save("slowest.json", slowest_file())
