@@ -107,15 +107,16 @@ Whenever a puzzle is built or opened, it's checked that its lines and keys are w
 ## What's only tested
 - Which key on the keyboard does what, and its name in hints. Each binding is sent to the screen as a terminal's bytes, and the board is read back.
 - All that's drawn, including carets, locks, hints and the red and green marks. The marks are the fewest changes that reach the goal without deleting a lock.
-- What a small window says, and that Ctrl-Z never leaves the screen.
+- The signs on a cut line. Choosing them from what's hidden is proved, but finding the carets and marks, sliding the line and drawing it are only tested, against a window that shows the line whole.
+- What a small window says, what stays whole in a narrow one, and that Ctrl-Z never leaves the screen.
 - The rest of the menu, going on to the next level, and the points that each star takes.
 - That the generator finds a puzzle, with real words, its level's twists and no shortcut, even by Ctrl-W, and that its solution doesn't use that key.
 - That Ctrl-S saves and names the right file, and that a save survives a power cut whole or not at all.
 - The maker's shortcuts, its notices, what it draws and that the current line comes into view. Its screen and files are compared with a plain model, and a friend plays each file back.
-- When a draft counts as unsaved, the warnings, and Ctrl-N.
+- When a draft counts as unsaved, the warnings, Ctrl-N, and that no single key throws an unsaved draft away.
 - That the largest puzzle's file is under 65,536 bytes, so that it can be read.
 - That a file opens or is refused within a second. That's timed on a file that's at every limit, on one that's nearly all Ctrl-W and locks, on /dev/zero and on a pipe.
 - That each key keeps its code in a file, so that files from earlier versions still open.
 
 ## The code
-src/board.stet has the rules for one key, src/game.stet has undo and scoring, and src/generator.stet and src/spelling.stet build puzzles. src/notation.stet and src/puzzle_file.stet write and read them. src/sheet.stet has the rules for writing lines, src/draft.stet adds recorded keys and undo, and src/maker.stet has the stages. src/view.stet and src/maker_view.stet are the screen. NOTES.md has the smaller rules.
+src/board.stet has the rules for one key, src/game.stet has undo and scoring, and src/generator.stet and src/spelling.stet build puzzles. src/notation.stet and src/puzzle_file.stet write and read them. src/sheet.stet has the rules for writing lines, src/draft.stet adds recorded keys and undo, and src/maker.stet has the stages. src/view.stet and src/maker_view.stet are the screen, with src/signs.stet for cut lines and src/foot.stet for the foot. NOTES.md has the smaller rules.
