@@ -14,7 +14,6 @@ import ./puzzle_file
 import ./score
 import ./screen_parts { muted, show_keys, title_style }
 import ./small_window
-import ./twists
 
 // The menu's title, a row of its text and one level, with blank rows around them.
 const least_menu_rows = 7
@@ -39,7 +38,7 @@ pub fn show(edit state: App) {
       }
       :maker => {
         maker_view.show(edit state.maker, footer)
-        if ui.is_pressed(:escape, help: "menu") { state.screen = :menu }
+        if ui.is_pressed(:escape) { state.screen = :menu }
       }
     }
   }))
