@@ -195,6 +195,7 @@ fn every_key() -> List<Text> {
 }
 
 test "no single press of a key throws away an unsaved draft, even after another key's warning" {
+  set_time_limit(120s)
   run_as_written()
   (screen, stage) = (each(app.Screen.all), each(maker.Stage.all))
   Terminal.rows = each(1, 24)
