@@ -1,24 +1,27 @@
 # Carets in Lockstep
 
-A terminal puzzle. Each misspelled line has a caret, and every key goes to all of them. Use line ends, uneven words and locked letters to make them do different things, in as few keys as you can. Carets that meet merge for good.
+Carets in Lockstep is a puzzle game for the terminal. You see a few misspelled lines, each with its own caret, and the lines that they should become. Every key that you press goes to all the carets at once. You use line ends, uneven words and locked letters to make them do different things, in as few keys as you can. You can also make puzzles of your own, and send them to friends.
 
-           ┃s l e e p y y · c a t s
-    goal    s l e e p y · c a t s
-
-           ┃r e d d · f o x e s
-    goal    r e d · f o x e s
-
-Here Tab takes each caret to the end of its own word, and one Backspace mends both lines.
-
-## Running it
+## Your first puzzle
+Build the game and start it. The seed makes it deal the same puzzles each time.
 
     stet build
-    tmp/main                         # choose one of seven levels, each with endless puzzles
-    tmp/main --seed 7                # deal the same puzzles each time
-    tmp/main carets-1.json           # play a puzzle that was saved with Ctrl-S
-    tmp/main --edit carets-1.json    # open it in the maker
+    tmp/main --seed 7
 
-Install it as `carets`. Every level fits in 80 by 24. In a shorter window, Page Up and Page Down scroll, and in a narrower one, a long line slides to follow its leftmost caret. Down to 40 by 24, the counts, par and the list of keys at the foot stay whole. If there's no room for a line and its goal, the screen says so.
+Press Enter to choose the first level. Each `┃` is a caret, and each `·` is a space.
+
+           q u i c k · o y┃t e t r s · s t r e t c h
+    goal   q u i c k · o y s t e r s · s t r e t c h
+
+           b a┃h f g u l · a n t s · r o a r
+    goal   b a s h f u l · a n t s · r o a r
+
+Red letters have to go, and the green ones in a goal have to be typed. Press →, →, Delete, ←, ← and `s`. That mends both lines, and the screen shows three stars and "Solved at par: 100 points". Press Enter for the next level, or Esc and then `q` to quit.
+
+## How to play
+Run `tmp/main` with no seed to get different puzzles each time. The menu has seven levels, and each has endless puzzles. The game's messages call the program `carets`, so install it under that name.
+
+A puzzle is solved when every line matches its goal, wherever the carets are. Carets that meet merge for good. Locked letters are underlined, on yellow, and can't be deleted.
 
 | Keys | At every caret |
 |-|-|
@@ -30,11 +33,16 @@ Install it as `carets`. Every level fits in 80 by 24. In a shorter window, Page 
 | Backspace, Delete (or Ctrl-D) | Delete, unless the letter is locked |
 | Ctrl-W | Erase back to where Shift-Tab would go, leaving any locked letters |
 
-Ctrl-Z undoes a key, Ctrl-R restarts, `?` gives a hint, Ctrl-N deals a new puzzle and Esc opens the menu. Ctrl-S saves the puzzle in the working folder, as a file to send to a friend.
+Ctrl-Z undoes a key, and Ctrl-R restarts the puzzle. `?` shows one more key of the puzzle's recorded solution as a hint, counted from the start and not from where you are. Ctrl-N deals a new puzzle, Esc opens the menu and Ctrl-C quits, with exit code 130.
 
-A file may have at most 65,536 bytes, 20 lines, 200 characters in a line or a goal line (not counting the caret), and 500 keys in its solution. If a file is refused, the program says why and exits with 1.
+*Par* is the length of the recorded solution, and can sometimes be beaten. A solution scores 100 × (par − hints) ÷ keys, rounded down. You earn two stars for 60 points, and three for 100. Every key that you haven't undone counts, even one that did nothing. Undo and restart are free, but they don't take hints back.
 
-Red letters have to go, and the green ones in a goal have to be typed. Locked letters are underlined, on yellow.
+Ctrl-S saves the puzzle as it began, in the working folder, and the screen names the file. If the solution on your screen beats par, it becomes the par that your friend has to match. She plays the file like this:
+
+    tmp/main carets-1.json
+
+### In a small window
+Every level fits in 80 columns by 24 rows. In a shorter window, Page Up and Page Down scroll, and in a narrower one, a long line slides to follow its leftmost caret. Down to 40 by 24, the counts, par and the list of keys at the foot stay whole. If there's no room for a line and its goal, the screen says so.
 
 In play and in the maker, a line or a goal that doesn't fit has a sign on each side where it's cut:
 
@@ -43,32 +51,39 @@ In play and in the maker, a line or a goal that doesn't fit has a sign on each s
 | `…` | Only letters and spaces that aren't marked |
 | `«` or `»`, in reverse video | A caret, or a red or green letter |
 
-*Par* is the length of the puzzle's recorded solution, and can sometimes be beaten. A solution scores 100 × (par − hints) ÷ keys, rounded down. 60 points earn two stars, and 100 earn three.
-
-The game keeps a list of common English slurs and obscenities, in src/rude_words.stet, and builds no puzzle that has one as a whole word. It's only a list, so a rude word that isn't on it can still turn up. What you type, and a friend's file, aren't filtered.
-
 ## Making a puzzle
-Press `m` in the menu. You write the lines and record some keys, and the goal is always what those keys make of those lines. To make the puzzle above:
+Press `m` in the menu to open the maker. You write the lines and record some keys, and the goal is always what those keys make of those lines. Try this one:
 
 1. Type `sleepyy cats` and press Home, since each caret starts the puzzle where you leave it.
 2. Press Enter, type `redd foxes` and press Home.
-3. Press Ctrl-T to go from Write to Record, and then Tab and Backspace.
+3. Press Ctrl-T to go from Write to Record. Tab takes each caret to the end of its own word, and then one Backspace mends both lines.
 4. Press Ctrl-S. The screen names the file, and its par of 2.
 
 | Keys | In Write | In Record |
 |-|-|-|
 | ↑ ↓ | Choose the current line, which is marked with `>` | Go to every caret, and are recorded |
 | Other moves and edits | Go only to the current line. Backspace removes an empty one, unless it's the only one | Go to every caret, and are recorded |
-| Enter | Adds an empty line below | |
-| Ctrl-K | Locks or unlocks the character before the caret | |
+| Enter | Adds an empty line below | Does nothing |
+| Ctrl-K | Locks or unlocks the character before the caret | Does nothing |
 | Ctrl-Z | Takes back the last change to a line, lock or caret | Takes back the last key |
-| Ctrl-R | | Takes back all the keys |
+| Ctrl-R | Does nothing | Takes back all the keys |
 
-Your keys stay while you write, and the goal follows each change, so you can work towards real words. A draft may have 20 lines of 200 characters, and 500 keys.
+Your keys stay while you write, and the goal follows each change, so you can work towards real words.
 
-Ctrl-S saves your keys as the solution, up to where the text first matches the goal. It saves nothing if there's nothing to correct, or a goal line has over 200 characters. It never replaces a file, even the one that `--edit` opened.
+Ctrl-S saves your keys as the solution, up to where the text first matches the goal. It saves nothing if there's nothing to correct, or a goal line has over 200 characters. It never replaces a file, so a puzzle that you change is saved under a new name. To open a saved puzzle in the maker, run this:
 
-Esc opens the menu, and `m` comes back. Ctrl-N starts a blank draft. If yours is unsaved, that key, `q` in the menu and Ctrl-C on any screen each warn you, and have to be pressed again as your next key. Otherwise one Ctrl-C quits, with exit code 130. A signal or a closed terminal ends the program at once, and a draft isn't kept between runs.
+    tmp/main --edit carets-1.json
+
+Esc opens the menu, and `m` comes back to the stage that you left. Ctrl-N starts a blank draft. If yours is unsaved, that key, `q` in the menu and Ctrl-C on any screen each warn you, and have to be pressed again as your next key. A signal or a closed terminal ends the program at once.
+
+## Limits
+- A puzzle or a draft may have at most 20 lines, 200 characters in a line (not counting the caret), and 500 keys. A puzzle's goal lines may have 200 characters too, and its file 65,536 bytes. If a file is refused, the program says why and exits with 1.
+- A puzzle can't be piped to standard input. Give its file's name.
+- Scores, progress and drafts aren't kept between runs.
+- With NO_COLOR, the letters that have to go aren't marked.
+- A narrow window may cut a notice, such as the one that names a saved file, since those notices keep to one row.
+- Alt-Tab is the same as Shift-Tab, since the Linux text console sends Shift-Tab that way.
+- The game builds no puzzle that has a word from its list of common English slurs and obscenities as a whole word. The list is in src/rude_words.stet, and a rude word that isn't on it can still turn up. What you type, and a friend's file, aren't filtered.
 
 ## What's proved
 These rules start from a move, an edit or a command. Which key on the keyboard gives which, and all that's drawn, are only tested. The proofs don't rule out a crash, a hang or running out of memory.
@@ -105,18 +120,18 @@ In the maker:
 Whenever a puzzle is built or opened, it's checked that its lines and keys are within the limits, that each line starts with one caret, that there's something to correct, and that the recorded solution reaches the goal with its last key and no sooner. It's proved that no puzzle can skip that check, and that it accepts just the puzzles that meet those rules. Each built puzzle is also checked for listed words, and another is built if it has one.
 
 ## What's only tested
-- Which key on the keyboard does what, and its name in hints. Each binding is sent to the screen as a terminal's bytes, and the board is read back.
-- All that's drawn, including carets, locks, hints and the red and green marks. The marks are the fewest changes that reach the goal without deleting a lock.
-- The signs on a cut line. Choosing them from what's hidden is proved, but finding the carets and marks, sliding the line and drawing it are only tested, against a window that shows the line whole.
-- What a small window says, what stays whole in a narrow one, and that Ctrl-Z never leaves the screen.
-- The rest of the menu, going on to the next level, and the points that each star takes.
-- That the generator finds a puzzle, with real words, its level's twists and no shortcut, even by Ctrl-W, and that its solution doesn't use that key.
-- That Ctrl-S saves and names the right file, and that a save survives a power cut whole or not at all.
-- The maker's shortcuts, its notices, what it draws and that the current line comes into view. Its screen and files are compared with a plain model, and a friend plays each file back.
-- When a draft counts as unsaved, the warnings, Ctrl-N, and that no single key throws an unsaved draft away.
-- That the largest puzzle's file is under 65,536 bytes, so that it can be read.
-- That a file opens or is refused within a second. That's timed on a file that's at every limit, on one that's nearly all Ctrl-W and locks, on /dev/zero and on a pipe.
-- That each key keeps its code in a file, so that files from earlier versions still open.
+- Each key on the keyboard does what the tables say, and has the right name in hints. The tests send it as a terminal's bytes, and read the board back off the screen.
+- The screen draws the right carets, locks, hints and red and green marks. The marks are the fewest changes that reach the goal without deleting a lock.
+- A cut line has the right signs. Choosing them from what's hidden is proved, but finding the carets and marks, sliding the line and drawing it are only tested, against a window that shows the line whole.
+- A small window says what it hides, a narrow one keeps the counts and the keys whole, and Ctrl-Z never leaves the screen.
+- The menu deals the level that you choose, Enter goes on to the next level, and each star takes the points given above.
+- The generator finds a puzzle with real words, its level's twists and no shortcut, even by Ctrl-W. Its solution doesn't use that key.
+- Ctrl-S saves and names the right file, and a save survives a power cut whole or not at all.
+- The maker's shortcuts, notices and drawing are right, and the current line comes into view. Its screen and files are compared with a plain model, and a friend plays each file back.
+- A draft counts as unsaved at the right times, the warnings begin and end when they should, Ctrl-N starts a blank draft, and no single key throws an unsaved one away.
+- The largest puzzle's file is under 65,536 bytes, so it can be read.
+- A file opens or is refused within a second. That's timed on a file that's at every limit, on one that's nearly all Ctrl-W and locks, on /dev/zero and on a pipe.
+- Each key keeps its code in a file, so files from earlier versions still open.
 
 ## The code
 src/board.stet has the rules for one key, src/game.stet has undo and scoring, and src/generator.stet and src/spelling.stet build puzzles. src/notation.stet and src/puzzle_file.stet write and read them. src/sheet.stet has the rules for writing lines, src/draft.stet adds recorded keys and undo, and src/maker.stet has the stages. src/view.stet and src/maker_view.stet are the screen, with src/signs.stet for cut lines and src/foot.stet for the foot. NOTES.md has the smaller rules.
