@@ -3,6 +3,7 @@
 import extra/term_ui as ui
 import extra/tui { Run, Style }
 import ./board { Board, Glyph, Letter }
+import ./marks { Mistakes }
 import ./signs { Content }
 import ./small_window
 
@@ -24,13 +25,6 @@ const rows_with_goal = 2
 
 // Any narrower, and the sign of a line that's cut short could cover its caret.
 const least_width = 4
-
-// Marking compares each letter with each of the goal's, on every key. So a line that's far longer
-// than any screen, which takes a lot of typing, is drawn without marks.
-const most_pairs_compared = 500 * 500
-
-// The columns of a line's letters that have to go, and of its goal's that have to be typed.
-data Mistakes { extra: Set<Size> = Set(), missing: Set<Size> = Set() }
 
 // The cells for a line's letters. A line slides to fit in `width`, whether or not there's a
 // scrollbar, and `spare` is that bar's width while there's none.
@@ -108,9 +102,9 @@ fn scroll_page(page_rows: Size, chosen: Chosen?, show_lines: fn()) {
 
 fn show_line(current: Board, row: Size, goal: [Glyph], room: Room, is_chosen: Bool = false) {
   line = current.lines[row]
-  mistakes = find_mistakes(line, goal)
+  mistakes = marks.find_mistakes(line, goal)
   offset = scroll_offset(current, row, goal, room.width)
-  marks: List<Run> = [
+  badges: List<Run> = [
     Run { text: if is_chosen { ">  " } else { "   " }, style: caret_style },
     Run {
       text: if line.map(letter => letter.glyph) == goal { "✓" } else { "" },
@@ -119,7 +113,7 @@ fn show_line(current: Board, row: Size, goal: [Glyph], room: Room, is_chosen: Bo
   ]
 
   ui.column(() => {
-    show_row(marks, line_runs(current, row, mistakes), offset, room)
+    show_row(badges, line_runs(current, row, mistakes), offset, room)
     show_row([Run { text: "goal", style: goal_style }], goal_runs(goal, mistakes), offset, room)
   })
 }
@@ -162,54 +156,6 @@ fn scroll_offset(current: Board, row: Size, goal: [Glyph], width: Int) -> Size {
   if overflow <= 0 { return 0 }
   column = current.carets.filter(caret => caret.row == row).map(caret => caret.column).min() else 0
   (2 * column - width * 2 / 3).clamp(0, overflow)
-}
-
-// The fewest changes that turn the line into its goal without deleting a lock.
-fn find_mistakes(line: [Letter], goal: [Glyph]) -> Mistakes {
-  var mistakes = Mistakes {}
-  if line.size * goal.size > most_pairs_compared { return mistakes }
-
-  worth = worth_keeping(line, goal)
-  var column = 0, at = 0
-  while column < line.size or at < goal.size {
-    if line.get(column) is some(letter)
-        and goal.get(at) == letter.glyph
-        and worth[column][at] == worth[column + 1][at + 1] + worth_of(letter, line) {
-      (column, at) = (column + 1, at + 1)
-    } else if column < line.size and worth[column][at] == worth[column + 1][at] {
-      mistakes.extra.add(column)
-      column += 1
-    } else {
-      mistakes.missing.add(at)
-      at += 1
-    }
-  }
-
-  mistakes
-}
-
-// For each column of the line and each of the goal, the most that the letters from there on which
-// they have in common can be worth.
-fn worth_keeping(line: [Letter], goal: [Glyph]) -> List<List<Int>> {
-  var worth = List.filled(line.size + 1, List.filled(goal.size + 1, 0))
-  for column, letter in reverse line {
-    for at, glyph in reverse goal {
-      kept = if letter.glyph == glyph {
-        worth[column + 1][at + 1] + worth_of(letter, line)
-      } else {
-        0
-      }
-
-      worth[column][at] = max(kept, max(worth[column + 1][at], worth[column][at + 1]))
-    }
-  }
-
-  worth
-}
-
-// A lock outweighs all the unlocked letters together. The goal has every lock, so they're all kept.
-fn worth_of(letter: Letter, line: [Letter]) -> Int {
-  if letter.is_locked { line.size } else { 1 }
 }
 
 fn line_runs(current: Board, row: Size, mistakes: Mistakes) -> List<Run> {
