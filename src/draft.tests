@@ -1,7 +1,5 @@
-import ./player
+import ./player { keys_named }
 import ./samples { board, written }
-
-fn keys_named(names: Str) -> List<Key> { names.words().map(name => player.keycap_named(name).key) }
 
 // It has one line, which the first keys write, and the others are recorded.
 fn drafted(typed: Str, recorded: Str) -> Draft {

@@ -1,7 +1,7 @@
 import ./game { Game }
 import ./notation
 import ./player
-import ./samples { board }
+import ./samples { board, solved_by }
 import ./words
 
 fn generated(seed: Int, level: Level) -> Puzzle {
@@ -52,12 +52,11 @@ fn wins(dealt: Puzzle, keys: [Key]) -> Bool {
 // instead.
 fn can_skip_ahead(dealt: Puzzle) -> Bool {
   keys = dealt.solution
-  keycaps = player.keycaps()
   for from in 0..keys.size {
     for to in from + 1..=keys.size {
       if wins(dealt, keys[..from] + keys[to..]) { return true }
       if to - from > 1
-          and keycaps.any(keycap => wins(dealt, keys[..from] + [keycap.key] + keys[to..])) {
+          and player.keycaps.any(keycap => wins(dealt, keys[..from] + [keycap.key] + keys[to..])) {
         return true
       }
     }
@@ -72,12 +71,10 @@ test "no puzzle that's dealt lets a player skip ahead" {
 
 test "a shortcut is found just when a player can skip ahead" {
   set_time_limit(120s)
-  start = board("ab cD|/ef ghi|")
-  codes = "<(]^-Xx"
-  for number in 0..codes.size.pow(5) {
-    keys = keys_for(List.filled_by(5, place => codes[number / codes.size.pow(place) % codes.size]))
-    made = Puzzle.new(start, start.after_all(keys).text(), keys) catch :already_solved
-        | :runs_past_goal {
+  names = "← Shift-Tab End ↑ Bksp Del x".words().list()
+  for number in 0..names.size.pow(5) {
+    chosen = List.filled_by(5, place => names[number / names.size.pow(place) % names.size])
+    made = solved_by("ab cD|/ef ghi|", chosen.join(" ")) catch :already_solved | :runs_past_goal {
       continue
     }
 
@@ -108,40 +105,28 @@ test "a seed always gives the same puzzle, and the next seed another" {
     and generated(7, :locks) != generated(8, :locks)
 }
 
-fn is_wasteful(moves: [Move]) -> Bool {
-  keys = moves.map(move => Key.move(move)) + [Key.change(:backspace)]
-  start = board("|abc de/|fgh ijk")
-  has_shortcut(Puzzle.new(start, start.after_all(keys).text(), keys))
-}
-
 test "a solution with a wasted key or a long way round has a shortcut" {
-  expect is_wasteful([:left, :right]) and is_wasteful([:right, :right, :right])
+  (moves, is_wasteful) = each(
+    ("← →", true),
+    ("→ → →", true),
+    ("→ →", true),  // Right and Delete would do.
+    ("Tab", false),
+    ("End ←", false),
+  )
 
-  // Right and Delete would do.
-  expect is_wasteful([:right, :right])
-  expect not is_wasteful([:word_right]) and not is_wasteful([:end, :left])
-}
-
-// The codes are those that a file uses.
-fn keys_for(codes: [u8]) -> List<Key> {
-  codes.map(code => notation.parse_key(code) else panic("that isn't a key"))
-}
-
-fn recorded(lines: Str, codes: Str) -> Puzzle {
-  keys = keys_for(codes)
-  Puzzle.new(board(lines), board(lines).after_all(keys).text(), keys)
+  expect has_shortcut(solved_by("|abc de/|fgh ijk", "{moves} Bksp")) == is_wasteful
 }
 
 test "it's a shortcut if the goal is reached before the keys run out" {
   // Without the c, End, Shift-Tab and e are enough.
   lines = "sweet beave|rs xercise/|mighty ferrets scape/soggy rams xplore|"
-  expect has_shortcut(recorded(lines, "]c(e]-"))
+  expect has_shortcut(solved_by(lines, "End c Shift-Tab e End Bksp"))
 }
 
 test "a shortcut may type a letter that the solution doesn't" {
   // An s can replace Right, l and Shift-Tab.
   lines = "Lively |kojI/giants| bLushjg/h|oti llamAs swinG/|bigg moths dIne"
-  expect has_shortcut(recorded(lines, ")-)^>l()-<-"))
+  expect has_shortcut(solved_by(lines, "Tab Bksp Tab ↑ → l Shift-Tab Tab Bksp ← Bksp"))
 }
 
 // The words that a player sees if she follows the solution.
@@ -178,14 +163,20 @@ test "a puzzle that Ctrl-W would shorten is skipped, and its seed deals the next
     (
       68,
       Level.lockstep,
-      recorded("smiling cubs dero|w/beetles addi|ve", "<<--"),
-      recorded("bnewes| whisper/puzzled cooks rrsac|e", "<<-<-"),
+      solved_by("smiling cubs dero|w/beetles addi|ve", "← ← Bksp Bksp"),
+      solved_by("bnewes| whisper/puzzled cooks rrsac|e", "← ← Bksp ← Bksp"),
     ),
     (
       73,
       Level.merging,
-      recorded("careful |laapes djhike/e|legant snails cryr/slot|hs grinu", "V]-<^^--"),
-      recorded("cows sn|ugge/thir|syy robins whiste/squids| nesw", "^]<l(>V-t"),
+      solved_by(
+        "careful |laapes djhike/e|legant snails cryr/slot|hs grinu",
+        "↓ End Bksp ← ↑ ↑ Bksp Bksp",
+      ),
+      solved_by(
+        "cows sn|ugge/thir|syy robins whiste/squids| nesw",
+        "↑ End ← l Shift-Tab → ↓ Bksp t",
+      ),
     ),
   )
 

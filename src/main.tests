@@ -188,7 +188,7 @@ test "one key's warning never lets another key quit" {
 
 // Each key that's one byte, alone and with Alt, and the keys that are longer.
 fn every_key() -> List<Text> {
-  var keys = Set.of(player.keycaps().flat_map(keycap => keycap.sent))
+  var keys = Set.of(player.keycaps.flat_map(keycap => keycap.sent))
   for code in 0..128 { keys.extend(["{Char(u8(code))}", "\x1b{Char(u8(code))}"]) }
   for name in ["PageUp", "PageDown"] { keys.add(sitting.bytes_for(name)) }
   keys.keys()

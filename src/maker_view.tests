@@ -90,7 +90,7 @@ test "Ctrl-R takes back every recorded key, even if she has written since" {
 test "every way to send a key is recorded once" {
   var she = Sitting.making()
   she.press("Ctrl-T")
-  for keycap in player.keycaps() {
+  for keycap in player.keycaps {
     for sent in keycap.sent {
       she.send("\x12{sent}")
       expect player.listed(she.frame, "keys") == [keycap.name]
@@ -222,8 +222,7 @@ test "in any window, each stage shows every line, or how to reach it, or that it
 fn saved(name: Str) -> (Text, Text, Text) {
   opened = puzzle_file.decode(Fs.files[name])
   goals = opened.goal.map(line => line.map(glyph => "{Char(glyph)}").join(""))
-  names = opened.solution.map(key => player.keycap_for(key).name)
-  (written(opened.start), goals.join("/"), names.join(" "))
+  (written(opened.start), goals.join("/"), player.names_of(opened.solution))
 }
 
 test "Ctrl-S in either stage saves a puzzle that a friend can win with her keys" {

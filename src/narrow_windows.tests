@@ -1,8 +1,6 @@
 // What has to stay whole in a narrow window.
 import extra/tui { Run }
 import ./app { App }
-import ./board { Key }
-import ./puzzle { Puzzle }
 import ./samples
 import ./sitting { Sitting }
 
@@ -34,10 +32,8 @@ test "at 40 by 24, a Knot opens with all its lines and goals" {
 
 // A friend's puzzle is on the screen, and she has an unsaved draft.
 fn after(names: Str) -> Sitting {
-  start = samples.board("A|bc/ab|")
-  solution = List.filled(499, Key.move(:end)) + [Key.change(:insert('z'))]
   var state = App.new(7)
-  state.open(Puzzle.new(start, start.after_all(solution).text(), solution))
+  state.open(samples.solved_by("A|bc/ab|", "End ".repeat(499) + "z"))
   var she = Sitting.new(state)
   she.press("Esc m a Enter Esc Esc {names}")
   she

@@ -5,7 +5,9 @@ import ./board { Glyph, Key }
 // `name` is what the screen calls a key, and `sent` has each way for a terminal to send it.
 pub data Keycap { key: Key, name: Text, sent: List<Text> }
 
-pub fn keycaps() -> List<Keycap> {
+pub const keycaps = list_keycaps()
+
+fn list_keycaps() -> List<Keycap> {
   named: List<Keycap> = [
     Keycap { key: :move(:left), name: "←", sent: ["\x1b[D", "\x1bOD"] },
     Keycap { key: :move(:right), name: "→", sent: ["\x1b[C", "\x1bOC"] },
@@ -36,12 +38,17 @@ pub fn keycaps() -> List<Keycap> {
 }
 
 pub fn keycap_named(name: Str) -> Keycap {
-  keycaps().first_where(keycap => keycap.name == name) else panic("no key is called {name}")
+  keycaps.first_where(keycap => keycap.name == name) else panic("no key is called {name}")
 }
 
 pub fn keycap_for(key: Key) -> Keycap {
-  keycaps().first_where(keycap => keycap.key == key) else panic("{key} isn't on the keyboard")
+  keycaps.first_where(keycap => keycap.key == key) else panic("{key} isn't on the keyboard")
 }
+
+// The names have spaces between them, as in "Tab Bksp".
+pub fn keys_named(names: Str) -> List<Key> { names.words().map(name => keycap_named(name).key) }
+
+pub fn names_of(keys: [Key]) -> Text { keys.map(key => keycap_for(key).name).join(" ") }
 
 // The words after this title, which is "keys" or "hint", and in any indented rows below it.
 pub fn listed(frame: Frame, title: Str) -> List<Text> {

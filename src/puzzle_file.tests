@@ -5,6 +5,7 @@ import tasks
 import ./board { Key }
 import ./generator
 import ./levels { Level }
+import ./player
 import ./samples { small_puzzle }
 
 with Fs, Disk, FileInfo, FileControl = FakeDisk.new()
@@ -66,14 +67,15 @@ test "a puzzle of every level reads back the same" {
 }
 
 test "any solution reads back the same" (keys: List<Key>) {
-  start = samples.board("a|b_C/|/ dE f|")
+  lines = "a|b_C/|/ dE f|"
+  start = samples.board(lines)
   goal = start.after_all(keys).text()
   if keys.size > 500 or goal.any(line => line.size > 200) { return }
 
   // A solution ends where it first reaches its goal.
   var needed = 0
   while start.after_all(keys[..needed]).text() != goal { needed += 1 }
-  made = Puzzle.new(start, goal, keys[..needed]) catch :already_solved { return }
+  made = samples.solved_by(lines, player.names_of(keys[..needed])) catch :already_solved { return }
   expect decode(encode(made)) == made
 }
 

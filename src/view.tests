@@ -3,7 +3,7 @@ import random
 import system { FakeDisk }
 import ./player
 import ./puzzle { Puzzle }
-import ./samples { board, small_puzzle, written }
+import ./samples { board, small_puzzle, solved_by, uneven_puzzle, written }
 
 with Fs, Disk, FileInfo, FileControl = FakeDisk.new()
 
@@ -37,13 +37,6 @@ test "a key moves every caret on the screen" {
   expect screen.contains("s l e e p y y┃· c a t s") and screen.contains("r e d d┃· f o x e s")
 }
 
-// No two keys do the same to this puzzle.
-fn uneven_puzzle() -> Puzzle {
-  start = board("ab cde|fg h/i jK|lmn op/q rs|Tu_v")
-  keys: List<Key> = [:move(:end), :change(:insert('x')), :change(:insert('y'))]
-  Puzzle.new(start, start.after_all(keys).text(), keys)
-}
-
 test "each key on the keyboard does what README.md says" {
   (name, expected) = each(
     ("←", "ab cd|efg h/i j|Klmn op/q r|sTu_v"),
@@ -68,7 +61,7 @@ test "each key on the keyboard does what README.md says" {
 }
 
 test "every key is pressed once, and is listed by its name" {
-  for keycap in player.keycaps() {
+  for keycap in player.keycaps {
     for sent in keycap.sent {
       var state = playing(uneven_puzzle())
       expect player.listed(frame_after(edit state, [sent]), "keys") == [keycap.name]
@@ -278,13 +271,13 @@ test "it agrees all through a game that's longer than any solution, and as that'
     actions.append(pressing([move, :change(:insert('z')), :change(:backspace)]))
   }
 
-  for keycap in player.keycaps() { actions.append([:press(keycap.key), :undo]) }
+  for keycap in player.keycaps { actions.append([:press(keycap.key), :undo]) }
   expect_agreement(actions + List.filled(3 * 350, Action.undo), none)
 }
 
 fn opened_sample() -> App {
   var state = App.new(1)
-  state.open(puzzle_solved_by("|sleepyy cats/|redd foxes", "Tab Bksp"))
+  state.open(solved_by("|sleepyy cats/|redd foxes", "Tab Bksp"))
   state
 }
 
@@ -361,16 +354,10 @@ test "in a short window, Page Down scrolls to the other lines" {
   expect render(edit session, edit state).text().contains("r s t u · v┃")
 }
 
-// Its solution is the keys with these names, which have to change the text.
-fn puzzle_solved_by(lines: Str, names: Str) -> Puzzle {
-  keys = names.words().map(name => player.keycap_named(name).key)
-  Puzzle.new(board(lines), board(lines).after_all(keys).text(), keys)
-}
-
 test "a long solution's first hint is still shown once she has them all" {
   lines = "Grand pigsd| CRawLl/Frosoty iZaRds iin|ger/jhuG|E kkloi eApa/gLOomyn |ponies whispeR"
   names = "Shift-Tab Tab ↑ Bksp End ↓ ↑ Bksp ↑ ↓ Shift-Tab l Shift-Tab Shift-Tab ↓ Del"
-  var state = playing(puzzle_solved_by(lines, names))
+  var state = playing(solved_by(lines, names))
   expect player.listed(frame_after(edit state, ["?".repeat(16)]), "hint").join(" ") == names
 }
 
@@ -389,7 +376,7 @@ fn moves_and_a_letter(keys: [Key]) -> List<Text> {
 }
 
 fn expect_whole_solution_is_shown(names: [Text]) {
-  var state = playing(puzzle_solved_by("|a/|b/|c/|d/|e", names.join(" ")))
+  var state = playing(solved_by("|a/|b/|c/|d/|e", names.join(" ")))
   frame = frame_after(edit state, ["?".repeat(names.size)])
   expect player.listed(frame, "hint") == names and player.seen_board(frame) == "|a/|b/|c/|d/|e"
 }
@@ -405,7 +392,7 @@ test "in any window, a list has its latest keys in full, and says if there were 
   extra_rows: u8,
 ) {
   names = moves_and_a_letter(keys)
-  var state = playing(puzzle_solved_by("|a/|b", names.join(" ")))
+  var state = playing(solved_by("|a/|b", names.join(" ")))
   var session = ui.Session.new((20 + Int(extra_columns) % 80, 16 + Int(extra_rows) % 16))
   session.send_keys("?".repeat(names.size))
   for name in names { session.send_keys(player.keycap_named(name).sent[0]) }
@@ -425,12 +412,12 @@ fn frame_in(size: (Int, Int), take dealt: Puzzle, keys: Str) -> tui.Frame {
 }
 
 test "End shows the last letter of a goal that's too wide, even if its line isn't" {
-  dealt = puzzle_solved_by("|giants blus/|koi swi", "End h")
+  dealt = solved_by("|giants blus/|koi swi", "End h")
   expect frame_in((34, 24), dealt, "\x1b[F").text().contains("b l u s h")
 }
 
 test "the scrollbar doesn't cover a caret" {
-  dealt = puzzle_solved_by(List.filled(9, "|giants blushh").join("/"), "End Bksp")
+  dealt = solved_by(List.filled(9, "|giants blushh").join("/"), "End Bksp")
   expect frame_in((37, 20), dealt, "\x1b[F").text().contains("s h h┃")
 }
 
@@ -438,7 +425,7 @@ test "in any window, a caret is shown with the letter before it and the goal's a
   rows = each(20, 40)  // The first needs a scrollbar.
   for length in [5, 12, 21] {
     line = "abcdefghijklmnopqrstu"[..length]
-    dealt = puzzle_solved_by(List.filled(9, "|{line}").join("/"), "End z")
+    dealt = solved_by(List.filled(9, "|{line}").join("/"), "End z")
     for columns in 20..60 {
       for column in [1, length / 2, length - 1, length] {
         screen = frame_in((columns, rows), dealt, "\x1b[C".repeat(column)).text()
@@ -460,7 +447,7 @@ test "a new puzzle starts at its first line, though the last one was scrolled" {
 }
 
 test "a new puzzle looks the same whatever came before it" (keys: Keys, pages: u8) {
-  var state = playing(puzzle_solved_by(List.filled(9, "|ab").join("/"), "Del"))
+  var state = playing(solved_by(List.filled(9, "|ab").join("/"), "Del"))
   var session = ui.Session.new((60, 13))
   for key in keys { session.send_keys(player.keycap_for(key).sent[0]) }
   session.send_keys("?" + "\x1b[6~".repeat(pages % 4))
@@ -496,7 +483,7 @@ test "each twist is explained, and a merge comes before the others" {
     ("a|b/ab|", "\x1b[A\x1b[C", "Carets met, and merged."),
   )
 
-  var state = playing(puzzle_solved_by(lines, "x"))
+  var state = playing(solved_by(lines, "x"))
   expect type_into(edit state, [sent]).contains(notice)
 }
 
@@ -514,7 +501,7 @@ test "an erasing key that both merges carets and meets a lock says both" {
     ("ab|cdef gh/abcd|", "\x17", "|ef gh/abcd", "Carets met, and merged."),
   )
 
-  var state = playing(puzzle_solved_by(lines, "End z"))
+  var state = playing(solved_by(lines, "End z"))
   frame = frame_after(edit state, ["\x1b[A", erasing])
   expect player.seen_board(frame) == left and notice_in(frame.text()) == notice
 }
@@ -522,8 +509,7 @@ test "an erasing key that both merges carets and meets a lock says both" {
 test "an erasing key's notice tells of a merge, and of a lock, just when each happened" {
   line = List.filled_by(3, _ => copy each("a", "B", " ")).join("")
   (first, second) = (each(0..=3), each(0..=3))
-  var state =
-    playing(puzzle_solved_by("{line[..first]}|{line[first..]}/{"c".repeat(second)}|", "z"))
+  var state = playing(solved_by("{line[..first]}|{line[first..]}/{"c".repeat(second)}|", "z"))
   before = player.seen_board(frame_after(edit state, ["\x1b[A"]))
   erasing = player.keycap_named(each("Bksp", "Del", "Ctrl-W"))
   frame = frame_after(edit state, [erasing.sent[0]])
@@ -561,7 +547,7 @@ test "a short window has no false carets, and says why lines are missing" {
 
 // It has a line for each of these letters, with the caret before that letter.
 fn lettered_puzzle(letters: Str) -> Puzzle {
-  puzzle_solved_by(letters.bytes.map(letter => "|{Char(letter)}").join("/"), "End z")
+  solved_by(letters.bytes.map(letter => "|{Char(letter)}").join("/"), "End z")
 }
 
 // Pages down to the end. Either each line is seen above its goal, or the screen says why not.
