@@ -7,7 +7,6 @@ import ./board
 import ./maker
 import ./player
 import ./samples { small_puzzle }
-import ./sitting
 
 with Env = FakeEnv.new(),
   Fs, Disk, FileInfo, FileControl = FakeDisk.new(),
@@ -163,7 +162,7 @@ test "with an unsaved draft, it takes two presses of q in a row to quit" {
 fn expect_exit(names: Str, exit_code: u8) {
   began = Clock.monotonic()
   pressed = names.words().list()
-  for at, name in pressed { Stdin.after(1s * (at + 1), sitting.bytes_for(name)) }
+  for at, name in pressed { Stdin.after(1s * (at + 1), player.bytes_for(name)) }
   expect main() == exit_code
   expect (Clock.monotonic() - began).seconds() == pressed.size
 }
@@ -190,7 +189,7 @@ test "one key's warning never lets another key quit" {
 fn every_key() -> List<Text> {
   var keys = Set.of(player.keycaps.flat_map(keycap => keycap.sent))
   for code in 0..128 { keys.extend(["{Char(u8(code))}", "\x1b{Char(u8(code))}"]) }
-  for name in ["PageUp", "PageDown"] { keys.add(sitting.bytes_for(name)) }
+  for name in ["PageUp", "PageDown"] { keys.add(player.bytes_for(name)) }
   keys.keys()
 }
 

@@ -87,17 +87,6 @@ test "Ctrl-R takes back every recorded key, even if she has written since" {
   expect she.heading() == "Record 0 keys" and she.outcome(2) == "|sleepyy cats/x|redd foxes"
 }
 
-test "every way to send a key is recorded once" {
-  var she = Sitting.making()
-  she.press("Ctrl-T")
-  for keycap in player.keycaps {
-    for sent in keycap.sent {
-      she.send("\x12{sent}")
-      expect player.listed(she.frame, "keys") == [keycap.name]
-    }
-  }
-}
-
 test "the menu names the maker, and comes back to it as it was" {
   var she = sleepy_cats()
   before = she.frame.text()

@@ -50,6 +50,19 @@ pub fn keys_named(names: Str) -> List<Key> { names.words().map(name => keycap_na
 
 pub fn names_of(keys: [Key]) -> Text { keys.map(key => keycap_for(key).name).join(" ") }
 
+// What a terminal sends for any key that has a name, including those that don't go to the carets.
+pub fn bytes_for(name: Str) -> Text {
+  if name.size == 1 { return name }
+  if name.strip_prefix("Ctrl-") is some(letter) { return "{Char(letter[0] - 'A' + 1)}" }
+  match name {
+    "Enter" => "\r"
+    "Esc" => "\x1b"
+    "PageUp" => "\x1b[5~"
+    "PageDown" => "\x1b[6~"
+    else => keycap_named(name).sent[0]
+  }
+}
+
 // The words after this title, which is "keys" or "hint", and in any indented rows below it.
 pub fn listed(frame: Frame, title: Str) -> List<Text> {
   text = frame.text()

@@ -25,5 +25,7 @@ pub fn small_puzzle() -> Puzzle {
   ])
 }
 
+pub fn friends_puzzle() -> Puzzle { solved_by("|sleepyy cats/|redd foxes", "Tab Bksp") }
+
 // No two keys do the same to this puzzle.
 pub fn uneven_puzzle() -> Puzzle { solved_by("ab cde|fg h/i jK|lmn op/q rs|Tu_v", "End x y") }

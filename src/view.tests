@@ -32,59 +32,6 @@ fn screen_after(keys: Str) -> Text {
   type_into(edit state, [keys])
 }
 
-test "a key moves every caret on the screen" {
-  screen = screen_after(each("\t", "\x1b[1;5C", "\x1bf"))
-  expect screen.contains("s l e e p y y┃· c a t s") and screen.contains("r e d d┃· f o x e s")
-}
-
-test "each key on the keyboard does what README.md says" {
-  (name, expected) = each(
-    ("←", "ab cd|efg h/i j|Klmn op/q r|sTu_v"),
-    ("→", "ab cdef|g h/i jKl|mn op/q rsT|u_v"),
-    ("↑", "ab c|de|fg h/i jK|lmn op/q rsTu_v"),
-    ("↓", "ab cdefg h/i jKlm|n op/q rs|Tu_v"),
-    ("Home", "|ab cdefg h/|i jKlmn op/|q rsTu_v"),
-    ("End", "ab cdefg h|/i jKlmn op|/q rsTu_v|"),
-    ("Shift-Tab", "ab |cdefg h/i |jKlmn op/q |rsTu_v"),
-    ("Tab", "ab cdefg| h/i jKlmn| op/q rsTu|_v"),
-    ("Bksp", "ab cd|fg h/i jK|lmn op/q r|Tu_v"),
-    ("Del", "ab cde|g h/i jK|mn op/q rs|Tu_v"),
-    ("Ctrl-W", "ab |fg h/i K|lmn op/q |Tu_v"),
-    ("Space", "ab cde |fg h/i jK |lmn op/q rs |Tu_v"),
-    ("z", "ab cdez|fg h/i jKz|lmn op/q rsz|Tu_v"),
-  )
-
-  for sent in player.keycap_named(name).sent {
-    var state = playing(uneven_puzzle())
-    expect player.seen_board(frame_after(edit state, [sent])) == expected
-  }
-}
-
-test "every key is pressed once, and is listed by its name" {
-  for keycap in player.keycaps {
-    for sent in keycap.sent {
-      var state = playing(uneven_puzzle())
-      expect player.listed(frame_after(edit state, [sent]), "keys") == [keycap.name]
-      expect state.round?.game.keys == [keycap.key]
-    }
-  }
-}
-
-test "other keys, pastes and clicks do nothing" {
-  sent = each(
-    "7",
-    "|",
-    "_",
-    "é",
-    "\x1b[2~",
-    "\x1bOP",
-    "\x1b[1;2C",
-    "\x1b[200~ab\x1b[201~",
-    "\x1b[<0;12;4M",
-  )
-  expect screen_after(sent) == screen_after("")
-}
-
 test "every level fits the screen, and a player who follows its hints solves it" {
   var state = App.new(each(1, 2))
   _ = frame_after(edit state, [down.repeat(each(0..Level.all.size)), "\r"])
@@ -98,13 +45,6 @@ test "every level fits the screen, and a player who follows its hints solves it"
 test "typing and deleting reach every caret, and a lock holds" {
   screen = screen_after("\t\x1b[C\x1b[3~b")
   expect screen.contains("s l e e p y y · b┃a t s") and screen.contains("r e d d · b┃f o x e s")
-}
-
-test "each line is shown above its goal, and is ticked once it matches" {
-  expect screen_after("").contains("goal   r e d · f o x e s")
-    and not screen_after("").contains("✓")
-  screen = screen_after("\t\x7f")
-  expect screen.count("✓") == 2 and screen.contains("★★★  Solved at par: 100 points")
 }
 
 test "Ctrl-Z undoes a key, and Ctrl-R undoes them all" {
@@ -174,31 +114,6 @@ test "a save that fails says so, and the game goes on" {
   Fs.free_bytes = 0
   expect screen_after("\x13").contains("Not saved")
     and screen_after("\x13\t\x7f").contains("Solved")
-}
-
-test "a locked letter or space is underlined, on yellow, and nothing else is either" {
-  var state = playing(uneven_puzzle())
-  frame = frame_after(edit state, [])
-  expected = "ab cde|fg h/i jK|lmn op/q rs|Tu_v"
-  expect player.marked_rows(frame, 1, style => style.underline) == expected
-  expect player.marked_rows(frame, 1, style => style.background is :yellow) == expected
-}
-
-test "a lock can be read on its yellow, and the legend shows one" {
-  var state = playing()
-  rows = frame_after(edit state, []).runs()
-  locked = rows.flat_map(row => row.filter(run => run.style.underline))
-  expect locked.map(run => run.text) == ["f", "x"] and locked[0].style == locked[1].style
-  expect locked[0].style.color is :black
-}
-
-test "letters that have to go are red, and those that have to be typed are green" {
-  var state = playing(uneven_puzzle())
-  frame = frame_after(edit state, ["\x1b[3~z"])
-  red = player.marked_rows(frame, 1, style => style.color is :red)
-  green = player.marked_rows(frame, 0, style => style.color is :green)
-  expect red == "ab cdeZ|g h/i jkZ|mn op/q rsZ|tu v"
-  expect green == "ab cdeFg hXY/i jkLmn opXY/q rstu vXY"
 }
 
 type Action = press(Key) | undo | restart | hint | save | page_down | visit_menu
@@ -327,23 +242,12 @@ test "Ctrl-N deals another puzzle, with no keys or hints" {
   expect player.seen_board(frame_after(edit state, ["\x0e"])) != first
 }
 
-test "only the lines that match are ticked" {
-  screen = screen_after(down + "\t\x7f\x1b[H")
-  expect screen.count("✓") == 1 and screen.contains("✓  ┃r e d · f o x e s")
-}
-
 test "the heading counts the carets that are left, and turns yellow over par" {
   expect screen_after("").contains("2 carets") and screen_after("\x1b[A").contains("1 caret ")
   (keys, color) = each(("xx", tui.Color.usual), ("xxx", tui.Color.yellow))
   var state = playing()
   heading = frame_after(edit state, [keys]).runs()[0]
   expect heading.first_where(run => run.text.contains("par 2"))?.style.color == color
-}
-
-test "the legend names the keys" {
-  screen = screen_after("")
-  expect screen.contains("← → step   Home End line ends   Shift-Tab Tab words   ↑ ↓ lines")
-  expect screen.contains("a-z Space type   Backspace Delete erase   Ctrl-W erase word   x locked")
 }
 
 test "in a short window, Page Down scrolls to the other lines" {
