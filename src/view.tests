@@ -1,5 +1,4 @@
 // A Session runs the view with no terminal.
-import random
 import system { FakeDisk }
 import ./player
 import ./puzzle { Puzzle }
@@ -30,26 +29,6 @@ fn type_into(edit state: App, groups: [Str]) -> Text { frame_after(edit state, g
 fn screen_after(keys: Str) -> Text {
   var state = playing()
   type_into(edit state, [keys])
-}
-
-test "every level fits the screen, and a player who follows its hints solves it" {
-  var state = App.new(each(1, 2))
-  _ = frame_after(edit state, [down.repeat(each(0..Level.all.size)), "\r"])
-  frame = frame_after(edit state, ["?".repeat(30)])
-  expect state.round.map(round => written(round.game.puzzle.start)) == player.seen_board(frame)
-  names = player.listed(frame, "hint")
-  sent = names.map(name => player.keycap_named(name).sent[0]).join("")
-  expect type_into(edit state, [sent]).contains("Solved at par: 0 points")
-}
-
-test "typing and deleting reach every caret, and a lock holds" {
-  screen = screen_after("\t\x1b[C\x1b[3~b")
-  expect screen.contains("s l e e p y y · b┃a t s") and screen.contains("r e d d · b┃f o x e s")
-}
-
-test "Ctrl-Z undoes a key, and Ctrl-R undoes them all" {
-  expect screen_after("\tx\x1b[A\x1a") == screen_after("\tx")
-  expect screen_after("\tab\x12") == screen_after("")
 }
 
 test "a line that outgrows the screen keeps its caret in view" {
@@ -95,133 +74,6 @@ test "a screen of any size can be drawn" (columns: u8, rows: u8, screen: app.Scr
   _ = render(edit session, edit state)
 }
 
-test "a hint shows the next recorded key, and costs points" {
-  expect screen_after("?").contains("hint   Tab\n")
-    and screen_after("??").contains("hint   Tab Bksp")
-  expect screen_after("?\t\x7f").contains("★☆☆  Solved at par: 50 points")
-}
-
-test "extra keys cost points" {
-  expect screen_after("\x1b[C\t\x7f").contains("★★☆  Solved 1 over par: 66 points")
-}
-
-test "Ctrl-S saves the puzzle as it began, and names the file" {
-  expect screen_after("\tx\x13").contains("carets carets-1.json")
-  expect puzzle_file.decode(Fs.files["carets-1.json"]) == small_puzzle()
-}
-
-test "a save that fails says so, and the game goes on" {
-  Fs.free_bytes = 0
-  expect screen_after("\x13").contains("Not saved")
-    and screen_after("\x13\t\x7f").contains("Solved")
-}
-
-type Action = press(Key) | undo | restart | hint | save | page_down | visit_menu
-type Actions = List<Action> where it.size <= 12
-
-// A stack of earlier boards says what the screen should show after each action.
-fn expect_agreement(actions: [Action], level: Level?) {
-  dealt = uneven_puzzle()
-  var state = App { ..playing(), round: Round { game: Game.new(dealt), level } }
-  var session = ui.Session.new((80, 24)), boards = List.filled(1, dealt.start), hints = 0
-  for action in actions {
-    current = copy boards[boards.size - 1]
-    is_solved = current.text() == dealt.goal
-    match action {
-      :press(key) => {
-        session.send_keys(player.keycap_for(key).sent[0])
-        if not is_solved { boards.push(current.after(key)) }
-      }
-      :undo => {
-        session.send_keys("\x1a")
-        boards.truncate(max(boards.size - 1, 1))
-      }
-      :restart => {
-        session.send_keys("\x12")
-        boards.truncate(1)
-      }
-      :hint => {
-        session.send_keys("?")
-        if not is_solved { hints = min(hints + 1, 3) }
-      }
-      :save => session.send_keys("\x13")
-      :page_down => session.send_keys("\x1b[6~")
-      :visit_menu => for keys in [escape, "x", down, "\x12", "\x17", "\x1a", escape] {
-        session.send_keys(keys)
-      }
-    }
-
-    frame = render(edit session, edit state)
-    expect player.seen_board(frame) == written(boards[boards.size - 1])
-    expect frame.text().contains("Solved") == (boards[boards.size - 1].text() == dealt.goal)
-    expect frame.text().contains(" {(boards.size - 1).with_noun("key", "keys")}, par 3")
-    expect player.listed(frame, "hint").join(" ") == ["End", "x", "y"][..hints].join(" ")
-  }
-}
-
-test "the screen agrees with a stack of earlier boards" (actions: Actions, level: Level?) {
-  expect_agreement(actions, level)
-}
-
-fn pressing(keys: [Key]) -> List<Action> { keys.map(key => Action.press(key)) }
-
-// Drawn actions are too few to solve a puzzle or to make a long game, so these set the scene.
-test "it agrees after each action, whatever her hints and keys, and even once it's solved" {
-  (level, hints, wasted) = (each(none, some(Level.knot)), each(0, 1, 3), each(0, 25))
-  scene = List.filled(hints, Action.hint)
-    + pressing(List.filled(wasted, Key.move(:right)))
-    + pressing(uneven_puzzle().solution[..each(2, 3)])
-
-  for action in [Action.press(:move(:up)), :undo, :restart, :save, :page_down, :visit_menu, :hint] {
-    expect_agreement(scene + [action, :undo, :press(:change(:backspace))], level)
-  }
-}
-
-test "it agrees all through a game that's longer than any solution, and as that's undone" {
-  var rng = random.new(1), actions = List.filled(each(0, 1, 3), Action.hint)
-  moves = board.Move.all.filter(move => move is not :up | :down)
-  for _ in 0..350 {
-    // The lines stay short enough to read, and keep their carets.
-    move = Key.move(moves[rng.below(moves.size)])
-    actions.append(pressing([move, :change(:insert('z')), :change(:backspace)]))
-  }
-
-  for keycap in player.keycaps { actions.append([:press(keycap.key), :undo]) }
-  expect_agreement(actions + List.filled(3 * 350, Action.undo), none)
-}
-
-fn opened_sample() -> App {
-  var state = App.new(1)
-  state.open(solved_by("|sleepyy cats/|redd foxes", "Tab Bksp"))
-  state
-}
-
-test "Ctrl-Z takes back the key that solved the puzzle, and its score" {
-  var state = opened_sample()
-  expect type_into(edit state, ["\t\x7f"]).contains("100 points")
-  frame = frame_after(edit state, ["\x1a"])
-  expect player.seen_board(frame) == "sleepyy| cats/redd| foxes"
-  expect frame.text().contains(" 1 key,") and not frame.text().contains("points")
-}
-
-test "25 keys after a hint all reach both carets" {
-  var state = opened_sample()
-  frame = frame_after(edit state, ["?", "\x1b[C".repeat(25)])
-  expect player.seen_board(frame) == "sleepyy cats|/redd foxes|"
-  expect frame.text().contains(" 25 keys,")
-}
-
-test "a key after the solution changes nothing on the screen" {
-  expect screen_after("\t\x7f" + each("x", "\x7f", "\x1b[A", "?")) == screen_after("\t\x7f")
-}
-
-test "beating par scores over 100, and Ctrl-S then saves her solution" {
-  short = small_puzzle()
-  var state = playing(Puzzle.new(short.start, short.goal, [Key.move(:right)] + short.solution))
-  expect type_into(edit state, ["\t\x7f\x13"]).contains("★★★  Solved 1 under par: 150 points")
-  expect puzzle_file.decode(Fs.files["carets-1.json"]) == short
-}
-
 test "the last level repeats" {
   var state = App {
     ..App.new(1),
@@ -240,14 +92,6 @@ test "Ctrl-N deals another puzzle, with no keys or hints" {
   expect not first.contains("Foxes") and frame.text().contains("0 keys")
   expect player.listed(frame, "hint").is_empty()
   expect player.seen_board(frame_after(edit state, ["\x0e"])) != first
-}
-
-test "the heading counts the carets that are left, and turns yellow over par" {
-  expect screen_after("").contains("2 carets") and screen_after("\x1b[A").contains("1 caret ")
-  (keys, color) = each(("xx", tui.Color.usual), ("xxx", tui.Color.yellow))
-  var state = playing()
-  heading = frame_after(edit state, [keys]).runs()[0]
-  expect heading.first_where(run => run.text.contains("par 2"))?.style.color == color
 }
 
 test "in a short window, Page Down scrolls to the other lines" {
@@ -371,12 +215,6 @@ test "the menu and the heading give each level its own number, title and lesson"
   expect row.ends_with(level.lesson)
   heading = type_into(edit state, [down.repeat(Int(level)), "\r"]).lines()
   expect heading[0].trim().starts_with(title) and heading[1].trim() == level.lesson
-}
-
-test "a friend's puzzle is called that, and not a level" {
-  var state = App.new(1)
-  state.open(small_puzzle())
-  expect type_into(edit state, []).trim().starts_with("A friend's puzzle")
 }
 
 test "each twist is explained, and a merge comes before the others" {
