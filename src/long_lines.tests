@@ -1,12 +1,48 @@
-// The signs at the ends of a line or a goal that doesn't fit.
+// How a line or a goal that doesn't fit slides, and the signs at its ends.
 import random
 import system { FakeDisk }
 import extra/tui { Frame, Style }
 import ./app { App }
 import ./puzzle_file
+import ./samples { solved_by }
 import ./sitting { Sitting }
 
 with Fs, Disk, FileInfo, FileControl = FakeDisk.new()
+
+test "a line that outgrows the screen keeps its caret in view" {
+  she = Sitting.playing().after("x ".repeat(100))
+  expect she.says("x x┃s l e")
+
+  // Its goal slides with it, so that their columns still line up.
+  expect not she.says("goal   s l e")
+}
+
+test "End shows the last letter of a goal that's too wide, even if its line isn't" {
+  dealt = solved_by("|giants blus/|koi swi", "End h")
+  expect Sitting.playing(dealt, (34, 24)).after("End").says("b l u s h")
+}
+
+test "a caret at the window's edge stays in view on a page that scrolls" {
+  dealt = solved_by(List.filled(9, "|giants blushh").join("/"), "End Bksp")
+  expect Sitting.playing(dealt, (37, 20)).after("End").says("s h h┃")
+}
+
+test "in any window, a caret is shown with the letter before it and the goal's after it" {
+  rows = each(20, 40)  // The first has to scroll.
+  for length in [5, 12, 21] {
+    line = "abcdefghijklmnopqrstu"[..length]
+    dealt = solved_by(List.filled(9, "|{line}").join("/"), "End z")
+    for columns in 20..60 {
+      for column in [1, length / 2, length - 1, length] {
+        var she = Sitting.playing(dealt, (columns, rows))
+        she.press_together("→ ".repeat(column))
+        next = "{line}z"[column..column + 1]
+        expect she.says("{line[column - 1..column]}┃")
+        expect she.text().lines().any(row => row.starts_with("  goal") and row[6..].contains(next))
+      }
+    }
+  }
+}
 
 const fox = "the quick brown fox jumps over the lazy dog"
 

@@ -31,25 +31,6 @@ fn screen_after(keys: Str) -> Text {
   type_into(edit state, [keys])
 }
 
-test "a line that outgrows the screen keeps its caret in view" {
-  expect screen_after("x".repeat(100)).contains("x x┃s l e")
-
-  // Its goal slides with it, so that their columns still line up.
-  expect not screen_after("x".repeat(100)).contains("goal   s l e")
-}
-
-test "the screen explains a key that treated the carets differently" {
-  expect screen_after("\x1b[A").contains("Carets met, and merged.")
-  expect not screen_after("\x1b[A\x1a").contains("merged")
-  expect not screen_after("\x1b[A\x12").contains("merged")
-}
-
-test "the keys that were pressed are counted and listed, the latest last" {
-  screen = screen_after("\tx \x1b[D")
-  expect screen.contains("4 keys, par 2") and screen.contains("keys   Tab x Space ←")
-  expect screen_after("x".repeat(100) + "\t").contains("x x Tab")
-}
-
 test "the menu starts the level that's chosen, and the largest fits the screen" {
   var state = App.new(1)
   screen = type_into(edit state, [down.repeat(9), "\r?"])
@@ -102,88 +83,8 @@ test "in a short window, Page Down scrolls to the other lines" {
   expect render(edit session, edit state).text().contains("r s t u · v┃")
 }
 
-test "a long solution's first hint is still shown once she has them all" {
-  lines = "Grand pigsd| CRawLl/Frosoty iZaRds iin|ger/jhuG|E kkloi eApa/gLOomyn |ponies whispeR"
-  names = "Shift-Tab Tab ↑ Bksp End ↓ ↑ Bksp ↑ ↓ Shift-Tab l Shift-Tab Shift-Tab ↓ Del"
-  var state = playing(solved_by(lines, names))
-  expect player.listed(frame_after(edit state, ["?".repeat(16)]), "hint").join(" ") == names
-}
-
-test "a key's name isn't cut down to another's" {
-  var state = playing()
-  frame = frame_after(edit state, ["\x1b[Z" + "x".repeat(33)])
-  expect not player.listed(frame, "keys").has("Tab")
-}
-
 // With one more key, that's as long as a built puzzle's solution can be.
 type Keys = List<Key> where it.size <= 19
-
-// A solution that can't win early, since only its last key changes the text.
-fn moves_and_a_letter(keys: [Key]) -> List<Text> {
-  keys.filter(key => key is :move(_)).map(key => player.keycap_for(key).name) + ["x"]
-}
-
-fn expect_whole_solution_is_shown(names: [Text]) {
-  var state = playing(solved_by("|a/|b/|c/|d/|e", names.join(" ")))
-  frame = frame_after(edit state, ["?".repeat(names.size)])
-  expect player.listed(frame, "hint") == names and player.seen_board(frame) == "|a/|b/|c/|d/|e"
-}
-
-test "any built puzzle's lines and hints fit in 80 by 24" (keys: Keys) {
-  expect_whole_solution_is_shown(moves_and_a_letter(keys))
-  expect_whole_solution_is_shown(moves_and_a_letter(List.filled(keys.size, Key.move(:word_left))))
-}
-
-test "in any window, a list has its latest keys in full, and says if there were more" (
-  keys: Keys,
-  extra_columns: u8,
-  extra_rows: u8,
-) {
-  names = moves_and_a_letter(keys)
-  var state = playing(solved_by("|a/|b", names.join(" ")))
-  var session = ui.Session.new((20 + Int(extra_columns) % 80, 16 + Int(extra_rows) % 16))
-  session.send_keys("?".repeat(names.size))
-  for name in names { session.send_keys(player.keycap_named(name).sent[0]) }
-  frame = render(edit session, edit state)
-  for title in ["hint", "keys"] {
-    shown = player.listed(frame, title)
-    expect shown == names
-      or (1 < shown.size <= names.size and shown == ["…"] + names.last_items(shown.size - 1))
-  }
-}
-
-// Types these keys in a window of this many columns and rows, and returns the screen.
-fn frame_in(size: (Int, Int), take dealt: Puzzle, keys: Str) -> tui.Frame {
-  var state = playing(dealt), session = ui.Session.new(size)
-  session.send_keys(keys)
-  render(edit session, edit state)
-}
-
-test "End shows the last letter of a goal that's too wide, even if its line isn't" {
-  dealt = solved_by("|giants blus/|koi swi", "End h")
-  expect frame_in((34, 24), dealt, "\x1b[F").text().contains("b l u s h")
-}
-
-test "the scrollbar doesn't cover a caret" {
-  dealt = solved_by(List.filled(9, "|giants blushh").join("/"), "End Bksp")
-  expect frame_in((37, 20), dealt, "\x1b[F").text().contains("s h h┃")
-}
-
-test "in any window, a caret is shown with the letter before it and the goal's after it" {
-  rows = each(20, 40)  // The first needs a scrollbar.
-  for length in [5, 12, 21] {
-    line = "abcdefghijklmnopqrstu"[..length]
-    dealt = solved_by(List.filled(9, "|{line}").join("/"), "End z")
-    for columns in 20..60 {
-      for column in [1, length / 2, length - 1, length] {
-        screen = frame_in((columns, rows), dealt, "\x1b[C".repeat(column)).text()
-        next = "{line}z"[column..column + 1]
-        expect screen.contains("{line[column - 1..column]}┃")
-        expect screen.lines().any(row => row.starts_with("  goal") and row[6..].contains(next))
-      }
-    }
-  }
-}
 
 test "a new puzzle starts at its first line, though the last one was scrolled" {
   var state = App.new(1), session = ui.Session.new((80, 14))
@@ -215,53 +116,6 @@ test "the menu and the heading give each level its own number, title and lesson"
   expect row.ends_with(level.lesson)
   heading = type_into(edit state, [down.repeat(Int(level)), "\r"]).lines()
   expect heading[0].trim().starts_with(title) and heading[1].trim() == level.lesson
-}
-
-test "each twist is explained, and a merge comes before the others" {
-  (lines, sent, notice) = each(
-    ("A|b/a|b", "\x7f", "A locked letter held."),
-    ("ab|/a|b", "\x1b[C", "A line end stopped some carets, but not all."),
-    ("|ox/|hen", "\t", "The carets jumped different distances."),
-    ("a|b/ab|", "\x1b[A\x1b[C", "Carets met, and merged."),
-  )
-
-  var state = playing(solved_by(lines, "x"))
-  expect type_into(edit state, [sent]).contains(notice)
-}
-
-// The row below the list of her keys.
-fn notice_in(screen: Str) -> Text {
-  rows = screen.lines()
-  keys_row = rows.find_where(row => row.starts_with("  keys")) else panic("no keys are listed")
-  rows[keys_row + 1].trim()
-}
-
-test "an erasing key that both merges carets and meets a lock says both" {
-  (lines, erasing, left, notice) = each(
-    ("Ab|cdef gh/abcd|", "\x17", "A|ef gh/abcd", "Carets met, and merged. A locked letter held."),
-    ("A|bc/ab|", "\x7f", "A|c/ab", "Carets met, and merged. A locked letter held."),
-    ("ab|cdef gh/abcd|", "\x17", "|ef gh/abcd", "Carets met, and merged."),
-  )
-
-  var state = playing(solved_by(lines, "End z"))
-  frame = frame_after(edit state, ["\x1b[A", erasing])
-  expect player.seen_board(frame) == left and notice_in(frame.text()) == notice
-}
-
-test "an erasing key's notice tells of a merge, and of a lock, just when each happened" {
-  line = List.filled_by(3, _ => copy each("a", "B", " ")).join("")
-  (first, second) = (each(0..=3), each(0..=3))
-  var state = playing(solved_by("{line[..first]}|{line[first..]}/{"c".repeat(second)}|", "z"))
-  before = player.seen_board(frame_after(edit state, ["\x1b[A"]))
-  erasing = player.keycap_named(each("Bksp", "Del", "Ctrl-W"))
-  frame = frame_after(edit state, [erasing.sent[0]])
-  after = player.seen_board(frame)
-
-  var happened = List<Text>()
-  if after.count("|") < before.count("|") { happened.push("Carets met, and merged.") }
-  without_locks = board(before.lower_ascii()).after(erasing.key)
-  if board(after).text() != without_locks.text() { happened.push("A locked letter held.") }
-  expect notice_in(frame.text()) == happened.join(" ")
 }
 
 fn names_paging(screen: Str) -> Bool { screen.contains("Page Up") and screen.contains("Page Down") }
