@@ -84,15 +84,12 @@ fn signs(she: Sitting, rows: [Size]) -> List<Text> {
 const with_goals: List<Size> = [3, 4, 6, 7]
 
 test "a hidden caret or red letter is signed in Record, in Write and for a friend" {
-  var she = Sitting.making(), opened = App.new(1)
-  she.send("{fox}\x1b[H\r{fox}")
-  she.press("Ctrl-T ↑ Bksp")
+  var she = Sitting.writing("|{fox}/{fox}|").after("Ctrl-T ↑ Bksp")
   expect signs(she, [3, 5]) == [" »", " …"]
   she.press("Ctrl-T Ctrl-S")
   expect signs(she, with_goals) == [" »", " …", "… ", "… "]
 
-  opened.open(puzzle_file.decode(Fs.files["carets-1.json"]))
-  var friend = Sitting.new(opened)
+  var friend = Sitting.opening(puzzle_file.decode(Fs.files["carets-1.json"]))
   expect signs(friend, with_goals) == signs(she, with_goals)
   friend.press("End")
   expect signs(friend, [3]) == ["… "]
@@ -101,9 +98,7 @@ test "a hidden caret or red letter is signed in Record, in Write and for a frien
 }
 
 test "a goal's hidden green letter is signed on the left, until Home brings it into view" {
-  var she = Sitting.making()
-  she.send(fox)
-  she.press("Ctrl-T Home x Ctrl-T")
+  var she = Sitting.writing("{fox}|").after("Ctrl-T Home x Ctrl-T")
   expect signs(she, [3, 4]) == ["… ", "« "]
   she.press("Home")
   expect signs(she, [3, 4]) == [" …", " …"] and she.says("goal   x t h e")
@@ -156,11 +151,12 @@ test "each caret and each red or green letter is in view, or is signed on its si
   for row in 0..3 {
     if row > 0 { she.press("Enter") }
     length = rng.below(fox.size + 1)
-    she.send("{fox[..length]}{"\x1b[D".repeat(rng.below(length + 1))}")
+    she.send(fox[..length])
+    she.press_together("← ".repeat(rng.below(length + 1)))
     if rng.below(3) == 0 { she.press("Ctrl-K") }
   }
 
-  if scrolls { she.send("\r".repeat(17) + "\x1b[A".repeat(19)) }
+  if scrolls { she.press_together("Enter ".repeat(17) + "↑ ".repeat(19)) }
   she.press("Ctrl-T")
   names = "↑ ↓ ← Home End Tab Bksp Del Ctrl-W Space".words().list()
   for _ in 0..rng.below(6) { she.press(names[rng.below(names.size)]) }
@@ -179,8 +175,7 @@ test "each caret and each red or green letter is in view, or is signed on its si
 }
 
 test "that holds as a caret, a red letter and a green one each pass the window's edge" {
-  var she = Sitting.making()
-  she.send("abcdefghijkl{each("", "\x1b[H")}\rabcdefgh")
+  var she = Sitting.writing("{each("abcdefghijkl|", "|abcdefghijkl")}/abcdefgh|")
   she.press(each("Ctrl-T ↑ Bksp x", "Ctrl-T End Bksp x y", "Ctrl-T Home Del x"))
   for columns in 15..42 {
     expect_honest_rows(she.app, columns)
@@ -190,9 +185,7 @@ test "that holds as a caret, a red letter and a green one each pass the window's
 }
 
 test "the sign for a caret or a mistake stands out without color, and an ellipsis doesn't" {
-  var she = Sitting.making()
-  she.send(fox)
-  she.press("Ctrl-T Home x End x Ctrl-T")
+  var she = Sitting.writing("{fox}|").after("Ctrl-T Home x End x Ctrl-T")
   for (name, sign) in [("End", "«"), ("Home", "»")] {
     she.press(name)
     runs = she.frame.runs()[3..5].join([])

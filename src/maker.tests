@@ -1,7 +1,6 @@
 // The whole screen is compared with a slow, plain model of the maker, whose lines are just text.
 import random
 import system { FakeDisk }
-import ./app { App }
 import ./player
 import ./puzzle { Puzzle }
 import ./puzzle_file
@@ -103,11 +102,9 @@ const window = (300, 70)
 
 // A friend who presses the file's keys sees, after each one, just what she saw as she recorded it.
 fn expect_same_for_a_friend(model: Model, contents: [u8]) {
-  var opened = App.new(1)
   shared = puzzle_file.decode(contents)
   expect shared == model.puzzle()
-  opened.open(shared)
-  var friend = Sitting.new(opened, window)
+  var friend = Sitting.opening(shared, window)
   for at, key in shared.solution {
     friend.press(player.keycap_for(key).name)
     expect friend.lines() == written(model.after_keys(at + 1)) and friend.goals() == model.goal()
@@ -117,7 +114,7 @@ fn expect_same_for_a_friend(model: Model, contents: [u8]) {
 }
 
 fn expect_agreement(pressed: [Str]) {
-  var model = Model {}, she = Sitting.new(App.new(1), window)
+  var model = Model {}, she = Sitting.in_menu(seed: 1, size: window)
   she.press("Enter → Esc m")
   round = copy she.app.round
   for name in pressed {
@@ -127,7 +124,7 @@ fn expect_agreement(pressed: [Str]) {
     she.press(name)
     stage = if model.is_recording { "Record" } else { "Write" }
     expect she.heading() == "{stage} {model.keys.size.with_noun("key", "keys")}"
-    expect player.listed(she.frame, "keys") == model.keys.map(key => player.keycap_for(key).name)
+    expect she.listed("keys") == model.keys.map(key => player.keycap_for(key).name)
     expect she.says("Unsaved draft") == model.is_warned
     if model.is_recording {
       expect she.outcome(model.lines.size) == written(model.after_keys(model.keys.size))

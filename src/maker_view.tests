@@ -1,17 +1,16 @@
+// The maker's screen: its two stages, and saving. maker.tests compares it with a model.
 import system { FakeDisk }
-import ./app { App }
 import ./player
 import ./samples { written }
 import ./sitting { Sitting }
 
 with Fs, Disk, FileInfo, FileControl = FakeDisk.new()
 
-// It has the lines and keys of README.md's puzzle, and is in Record.
-fn sleepy_cats() -> Sitting {
-  var she = Sitting.making()
-  she.send("sleepyy cats\x1b[H\rredd foxes\x1b[H")
-  she.press("Ctrl-T Tab Bksp")
-  she
+// She has seen these lines in Write, and gone on to Record.
+fn recording(lines: Str) -> Sitting {
+  she = Sitting.writing(lines)
+  expect she.lines() == lines
+  she.after("Ctrl-T")
 }
 
 test "the maker starts in Write with one empty line, and each stage names its keys" {
@@ -27,13 +26,13 @@ test "the maker starts in Write with one empty line, and each stage names its ke
 }
 
 test "the goal follows a lock, and undo in one stage leaves the other alone" {
-  var she = sleepy_cats()
+  var she = Sitting.sleepy_cats()
   she.press("Ctrl-T Tab Ctrl-K Home")
   expect she.lines() == "|sleepyy cats/|redD foxes" and she.goals() == "sleepy cats/redd foxes"
   she.press("Ctrl-T Ctrl-Z")
   expect she.outcome(2) == "sleepyy| cats/redD| foxes" and she.heading() == "Record 1 key"
   she.press("Ctrl-T Ctrl-Z Ctrl-Z Ctrl-Z")
-  expect she.lines() == "|sleepyy cats/|redd foxes" and player.listed(she.frame, "keys") == ["Tab"]
+  expect she.lines() == "|sleepyy cats/|redd foxes" and she.listed("keys") == ["Tab"]
 }
 
 test "Write's goal comes from all 500 recorded keys" {
@@ -68,9 +67,9 @@ test "carets that merge in Record stay apart in Write, and undo brings them back
 test "Backspace removes an empty line, and undo brings it back as the current one" {
   var she = Sitting.making()
   she.press("a Enter Enter b Ctrl-K")
-  before = she.frame.text()
+  before = she.text()
   she.press("Bksp")
-  expect she.lines() == "a|/|/B|" and she.frame.text() == before
+  expect she.lines() == "a|/|/B|" and she.text() == before
   she.press("↑ Bksp")
   expect she.lines() == "a|/B|" and she.marked() == [0]
   she.press("↓ Ctrl-Z")
@@ -78,133 +77,13 @@ test "Backspace removes an empty line, and undo brings it back as the current on
 }
 
 test "Ctrl-R takes back every recorded key, even if she has written since" {
-  var she = sleepy_cats()
+  var she = Sitting.sleepy_cats()
   she.press("Ctrl-T x Ctrl-R")
   expect she.heading() == "Write 2 keys"
   she.press("Ctrl-T Enter Ctrl-K")
   expect she.heading() == "Record 2 keys"
   she.press("Ctrl-R")
   expect she.heading() == "Record 0 keys" and she.outcome(2) == "|sleepyy cats/x|redd foxes"
-}
-
-test "the menu names the maker, and comes back to it as it was" {
-  var she = sleepy_cats()
-  before = she.frame.text()
-  she.press("Esc")
-  expect she.says("m make")
-  she.press("Enter x Ctrl-Z Ctrl-R Ctrl-N Esc m")
-  expect she.frame.text() == before
-}
-
-// It has a line for each of these letters, and the last is current.
-fn lettered(letters: Str, size: (Int, Int) = (80, 24)) -> Sitting {
-  var she = Sitting.making(size)
-  she.send(letters.bytes.map(letter => "{Char(letter)}").join("\r"))
-  she
-}
-
-const twenty = "abcdefghijklmnopqrst"
-
-// Whether the one marked line has this letter, and is in view above its goal.
-fn is_writing(she: Sitting, letter: u8) -> Bool {
-  [position] = she.marked() else return false
-  she.lines().split('/').get(position)?.has(letter) == true
-}
-
-test "five lines fit in 80 by 24, however many keys are recorded" {
-  var she = lettered("abcde")
-  she.press("Ctrl-T")
-  she.send("\x1b[Z".repeat(100))
-  expect she.outcome(5) == "|a/|b/|c/|d/|e" and not she.says("Page")
-  she.press("Ctrl-T")
-  expect she.lines() == "a|/b|/c|/d|/e|" and not she.says("Page")
-}
-
-test "the current line is in view after each Up and Down, in any window that has room" {
-  columns = each(20, 40, 80)
-  for rows in [10, 11, 12, 13, 14, 15, 16, 17, 18, 24, 46, 47] {
-    var she = lettered(twenty, (columns, rows))
-    if she.says_too_small() {
-      expect rows < 17 and columns < 80 and not she.says("┃")
-      continue
-    }
-
-    for (name, letters) in [("↑", twenty.bytes.reversed()), ("↓", copy twenty.bytes)] {
-      for letter in letters {
-        expect is_writing(she, letter) and she.names_paging() == (she.lines().count("|") < 20)
-        she.press(name)
-      }
-    }
-  }
-}
-
-test "she can page away from the current line, and any other key brings it back" {
-  var she = lettered(twenty)
-  she.press("PageUp PageUp PageUp")
-  expect she.lines().starts_with("a|/b|") and she.marked().is_empty()
-  she.press(
-    each(
-      "↓",
-      "→",
-      "x",
-      "Enter",
-      "Ctrl-K Ctrl-K",
-      "Ctrl-Z t",
-      "Ctrl-R",
-      "Ctrl-C",
-      "Ctrl-T Ctrl-T",
-      "Esc m",
-    )
-  )
-  expect is_writing(she, 't')
-}
-
-test "Page Up pages as usual when it ends a warning, even one that wraps" {
-  var she = lettered(twenty, (each(40, 48, 80), 24))
-  she.press("PageUp")
-  paged = she.frame.text()
-  she.press("{each("Ctrl-C", "Ctrl-N")} PageUp")
-  expect she.frame.text() == paged
-}
-
-test "undo scrolls to the line that it makes current" {
-  var she = lettered(twenty)
-  she.press("x" + " ↑".repeat(19) + " Ctrl-Z")
-  expect is_writing(she, 't')
-}
-
-test "the current line stays in view as the window shrinks and grows" {
-  var she = lettered("abcdefg")
-  for rows in [12, 24, 5, 12, 10] {
-    she.resize((80, rows))
-    expect if rows == 5 { she.says_too_small() } else { is_writing(she, 'g') }
-  }
-}
-
-test "in any window, each stage shows every line, or how to reach it, or that it's too small" {
-  (letters, keys) = (each("a", "abcde", twenty), each("", "Ctrl-T", "Ctrl-T End Ctrl-T"))
-  for columns in [12, 15, 20, 40, 80] {
-    for rows in 4..=24 {
-      var she = lettered(letters, (columns, rows)), seen = Set<u8>()
-      she.press(keys)
-      if she.says_too_small() {
-        expect not she.says("┃") and (columns < 80 or rows < 10)
-        continue
-      }
-
-      for name in List.filled(40, "PageUp") + List.filled(40, "PageDown") {
-        text = she.frame.text()
-        in_sight = letters.bytes.filter(letter => text.contains("{Char(letter)}┃"))
-        expect text.count("┃") == in_sight.size
-        if in_sight.size < letters.size { expect she.names_paging() }
-        seen.extend(in_sight)
-        if seen.size == letters.size { break }
-        she.press(name)
-      }
-
-      expect seen.size == letters.size
-    }
-  }
 }
 
 // A saved puzzle's lines, its goals and the names of its keys.
@@ -215,15 +94,13 @@ fn saved(name: Str) -> (Text, Text, Text) {
 }
 
 test "Ctrl-S in either stage saves a puzzle that a friend can win with her keys" {
-  var she = sleepy_cats(), opened = App.new(1)
+  var she = Sitting.sleepy_cats()
   she.press(each("Ctrl-S", "Ctrl-T Ctrl-S"))
   expect she.says("Saved carets-1.json, par 2.")
   expect saved("carets-1.json")
     == ("|sleepyy cats/|redd foxes", "sleepy cats/red foxes", "Tab Bksp")
 
-  opened.open(puzzle_file.decode(Fs.files["carets-1.json"]))
-  var friend = Sitting.new(opened)
-  friend.press("Tab Bksp")
+  friend = Sitting.opening(puzzle_file.decode(Fs.files["carets-1.json"])).after("Tab Bksp")
   expect friend.says("Solved at par: 100 points")
 }
 
@@ -249,7 +126,7 @@ test "a key that would pass a limit does nothing, and the screen names that limi
   she.press("Bksp Bksp Ctrl-S")
   expect she.says("par 3") and saved("carets-1.json").1 == "a".repeat(199)
 
-  she.send("\x1b[D".repeat(497))
+  she.press_together("← ".repeat(497))
   expect she.heading() == "Record 500 keys" and not she.says("At most")
   she.press("←")
   expect she.heading() == "Record 500 keys" and she.says("At most 500 keys")
@@ -263,148 +140,23 @@ test "a key that would pass a limit does nothing, and the screen names that limi
 }
 
 test "a save that fails says so, and the next takes the first free name" {
-  var she = sleepy_cats()
+  var she = Sitting.sleepy_cats()
   Fs.files["carets-1.json"] = copy "shopping list".bytes
   room = replace(edit Fs.free_bytes, 0)
   she.press("Ctrl-S")
-  expect she.says("Not saved") and is_warned_by_q(she)
+  expect she.says("Not saved") and she.is_warned_by_q()
   Fs.free_bytes = room
   she.press("Ctrl-S")
   expect she.says("carets-2.json") and Fs.files["carets-1.json"] == "shopping list"
 }
 
 test "the maker has no hints and no word filter" {
-  var she = Sitting.making()
-  she.send("craps\x14\x7f")
-  before = she.frame.text()
-  she.send("?")
-  expect she.frame.text() == before
+  var she = Sitting.writing("craps|").after("Ctrl-T Bksp")
+  before = she.text()
+  she.press("?")
+  expect she.text() == before
   she.press("Ctrl-S")
   expect saved("carets-1.json") == ("craps|", "crap", "Bksp")
-}
-
-// Whether q in the menu would only warn her. It leaves her own screen as it is.
-fn is_warned_by_q(she: Sitting) -> Bool {
-  var twin = Sitting.new(she.app)
-  twin.press("Esc q")
-  expect twin.says("Unsaved draft") != twin.session.has_quit()
-  twin.says("Unsaved draft")
-}
-
-test "a draft is unsaved just while its lines, locks, carets or keys differ from the last save" {
-  var she = Sitting.making()
-  she.press("a b Enter c Ctrl-T Bksp ← Ctrl-T Ctrl-S")
-  (names, is_unsaved) = each(
-    ("", false),
-    ("x", true),
-    ("Enter", true),
-    ("Ctrl-K", true),
-    ("←", true),
-    ("Ctrl-Z", true),
-    ("Ctrl-T →", true),
-    ("Ctrl-T Ctrl-Z", true),
-    ("Ctrl-T Ctrl-Z →", true),
-    ("Ctrl-T Ctrl-R Ctrl-S", true),
-    ("↑ Ctrl-T", false),
-    ("x Bksp", false),
-    ("x Ctrl-Z", false),
-    ("Ctrl-T Ctrl-R Bksp ←", false),
-    ("x Ctrl-S", false),
-    ("x Ctrl-S Ctrl-Z", true),
-  )
-
-  she.press(names)
-  expect is_warned_by_q(she) == is_unsaved
-}
-
-test "Ctrl-N starts a blank draft, in Write and with nothing to undo" {
-  var she = sleepy_cats()
-  she.press(each("Ctrl-N Ctrl-N", "Ctrl-S Ctrl-N"))
-  blank = Sitting.making().frame.text()
-  expect she.frame.text() == blank and not is_warned_by_q(she)
-  she.press("Ctrl-Z")
-  expect she.frame.text() == blank
-}
-
-test "a warning is ended by any other key, even one that does nothing" {
-  between =
-    each("7", "\x1b[6~", "\x1bOP", "\x1b[A", "\x1a", "\x0b", "\x17", "Q", "\x1b[200~q\x1b[201~")
-  ways = [("", "Ctrl-N"), ("Esc", "q"), ("", "Ctrl-C"), ("Esc", "Ctrl-C"), ("Esc Enter", "Ctrl-C")]
-  for (way_there, asking) in ways {
-    var she = sleepy_cats()
-    she.press("{way_there} {asking}")
-    expect she.says("Unsaved draft. Press {asking} again")
-    she.send(between)
-    expect not she.says("Unsaved")
-    she.press(asking)
-    expect she.says("Unsaved draft") and not she.session.has_quit()
-    expect she.app.maker.draft.sheet.lines.size == 2
-  }
-}
-
-test "one warning doesn't stand for the other" {
-  var she = sleepy_cats()
-  she.press("Ctrl-N Esc q")
-  expect she.says("Press q again") and not she.session.has_quit()
-  she.press("m Ctrl-N")
-  expect she.says("Press Ctrl-N again") and she.heading() == "Record 2 keys"
-}
-
-test "Ctrl-C only warns, and each warning names the key that she just pressed" {
-  var she = Sitting.making()
-  she.press("a b c")
-  for name in ["Ctrl-N", "Ctrl-C", "Ctrl-N", "Ctrl-C"] {
-    she.press(name)
-    expect she.says("Unsaved draft. Press {name} again") and she.lines() == "abc|"
-  }
-
-  she.press("d")
-  expect not she.says("Unsaved") and she.lines() == "abcd|"
-  she.press("Esc")
-  for name in ["q", "Ctrl-C", "q"] {
-    she.press(name)
-    expect she.says("Unsaved draft. Press {name} again to quit.") and not she.session.has_quit()
-  }
-}
-
-test "a click or a resize isn't a key, so the warning stands" {
-  var she = sleepy_cats()
-  she.press("Esc q")
-  she.send("\x1b[<0;3;2M\x1b[<0;3;2m")
-  she.resize((60, 20))
-  she.press("q")
-  expect she.session.has_quit()
-}
-
-test "the puzzle in play and the draft each wait while she's with the other" {
-  var she = Sitting.new(App.new(7))
-  she.press("Enter →")
-  playing = she.frame.text()
-  she.press("Esc m a Esc Esc")
-  expect she.frame.text() == playing and she.says("1 key,")
-  she.press("Esc q")
-  expect she.says("Unsaved draft") and not she.session.has_quit()
-  she.press("m")
-  expect she.lines() == "a|"
-  she.press("Ctrl-N")
-  expect she.says("Unsaved draft") and she.lines() == "a|"
-  she.press("b Ctrl-N")
-  expect she.says("Unsaved draft") and she.lines() == "ab|"
-  she.press("Esc q q")
-  expect she.session.has_quit()
-}
-
-// She has written these lines, which have no locks, and gone on to Record.
-fn recording(lines: Str) -> Sitting {
-  var she = Sitting.making()
-  typed = lines.split('/').map(line => {
-    line.replace("|", "") + "\x1b[D".repeat(line.size - 1 - line.find_or_end('|'))
-  })
-
-  she.send(typed.join("\r"))
-  expect she.lines() == lines
-  she.press("Ctrl-T")
-  she
 }
 
 test "Ctrl-W is recorded as one key, and one Ctrl-Z brings back all that it erased" {
@@ -435,8 +187,7 @@ test "carets on one line each erase their own word, until they meet" {
 }
 
 test "in Write, Ctrl-W goes to the current line alone, and doesn't remove an empty one" {
-  var she = Sitting.making()
-  she.send("red fox\rold cat")
+  var she = Sitting.writing("red fox|/old cat|")
   for (name, line) in [("Ctrl-W", "old |"), ("Ctrl-W", "|"), ("Ctrl-W", "|"), ("Ctrl-Z", "old |")] {
     she.press(name)
     expect she.lines() == "red fox|/{line}" and she.marked() == [1]

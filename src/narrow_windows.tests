@@ -1,6 +1,5 @@
 // What has to stay whole in a narrow window.
 import extra/tui { Run }
-import ./app { App }
 import ./samples
 import ./sitting { Sitting }
 
@@ -16,27 +15,24 @@ const legend: List<Text> = [
 ]
 
 test "from 40 columns, the counts, par and each entry at the foot are whole" {
-  var she = Sitting.new(App.new(7), (each(40, 60, 73), 24))
+  var she = Sitting.in_menu(size: (each(40, 60, 73), 24))
   she.press("Enter")
   expect she.heading().ends_with("2 carets 0 keys, par 6")
   expect legend.filter(entry => not she.says(entry)) == []
 }
 
 test "at 40 by 24, a Knot opens with all its lines and goals" {
-  var she = Sitting.new(App.new(7))
+  var she = Sitting.in_menu()
   she.press("End Enter")
   (lines, goals) = (she.lines(), she.goals())
   she.resize((40, 24))
   expect she.lines() == lines and she.goals() == goals and lines.count("|") == 5
 }
 
-// A friend's puzzle is on the screen, and she has an unsaved draft.
-fn after(names: Str) -> Sitting {
-  var state = App.new(7)
-  state.open(samples.solved_by("A|bc/ab|", "End ".repeat(499) + "z"))
-  var she = Sitting.new(state)
-  she.press("Esc m a Enter Esc Esc {names}")
-  she
+// She presses these keys with a friend's puzzle on the screen, and an unsaved draft.
+fn with_draft(names: Str) -> Sitting {
+  shared = samples.solved_by("A|bc/ab|", "End ".repeat(499) + "z")
+  Sitting.opening(shared).after("Esc m a Enter Esc Esc {names}")
 }
 
 const once_solved: List<Text> = ["Enter go on", "Ctrl-S save it for a friend"]
@@ -52,7 +48,7 @@ test "in any window of 40 columns or more, the heading's counts and par are whol
     ("Esc m Ctrl-T" + " ←".repeat(500), "500 keys"),
   )
 
-  var she = after(names)
+  var she = with_draft(names)
   for columns in 40..=90 {
     for rows in [5, 24] {
       she.resize((columns, rows))
@@ -69,7 +65,7 @@ test "in any window from 40 by 24, each key at the foot is on one row with all o
     ("Esc m Ctrl-T", legend, in_record),
   )
 
-  var she = after("{names} {each("", "Ctrl-C")}")
+  var she = with_draft("{names} {each("", "Ctrl-C")}")
   for columns in 40..=90 {
     she.resize((columns, 24))
     expect entries.filter(entry => not she.says(entry)) == []
@@ -88,10 +84,10 @@ test "in any window from 40 by 24, a warning, a merge at a lock and her score ar
     ("End z", "Solved 498 under par: 25,000 points"),
   )
 
-  var she = after(names)
+  var she = with_draft(names)
   for columns in 40..=90 {
     she.resize((columns, 24))
-    expect she.frame.text().words().list().join(" ").contains(message)
+    expect she.text().words().list().join(" ").contains(message)
   }
 }
 
@@ -104,7 +100,7 @@ test "the foot leaves the lines their room in a short window, however narrow" {
     ("Esc m Ctrl-T Ctrl-C", in_record, 2),
   )
 
-  var she = after(names)
+  var she = with_draft(names)
   for columns in 15..=90 {
     // The heading and the legend each have two rows, and her keys and a notice each have one.
     least_rows = 6 + board_rows + tui.wrap([Run { text: shortcuts }], columns - 4).size
@@ -116,7 +112,7 @@ test "the foot leaves the lines their room in a short window, however narrow" {
 }
 
 test "keys work even in a window with no room at all" {
-  var she = Sitting.new(App.new(7), (each(0, 80), each(0, 1)))
+  var she = Sitting.in_menu(size: (each(0, 80), each(0, 1)))
   she.press("Enter x y Ctrl-Z Esc m a Ctrl-C")
   expect she.app.round?.game.keys.size == 1 and she.app.maker.warned_of == :interrupt
 }

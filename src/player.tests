@@ -50,7 +50,8 @@ pub fn keys_named(names: Str) -> List<Key> { names.words().map(name => keycap_na
 
 pub fn names_of(keys: [Key]) -> Text { keys.map(key => keycap_for(key).name).join(" ") }
 
-// What a terminal sends for any key that has a name, including those that don't go to the carets.
+// What a terminal sends for any key, including those that don't go to the carets, or for a paste or
+// a click.
 pub fn bytes_for(name: Str) -> Text {
   if name.size == 1 { return name }
   if name.strip_prefix("Ctrl-") is some(letter) { return "{Char(letter[0] - 'A' + 1)}" }
@@ -59,6 +60,9 @@ pub fn bytes_for(name: Str) -> Text {
     "Esc" => "\x1b"
     "PageUp" => "\x1b[5~"
     "PageDown" => "\x1b[6~"
+    "F1" => "\x1bOP"
+    "Paste-q" => "\x1b[200~q\x1b[201~"
+    "Click" => "\x1b[<0;3;2M\x1b[<0;3;2m"
     else => keycap_named(name).sent[0]
   }
 }

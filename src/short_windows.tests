@@ -106,3 +106,112 @@ test "in any window, the menu's only carets are those in its title, and it says 
     }
   }
 }
+
+// Her draft has a line for each of these letters, and the last is current.
+fn lettered(letters: Str, size: (Int, Int) = (80, 24)) -> Sitting {
+  Sitting.writing(letters.bytes.map(letter => "{Char(letter)}|").join("/"), size)
+}
+
+const twenty = "abcdefghijklmnopqrst"
+
+// Whether the one marked line has this letter, and is in view above its goal.
+fn is_writing(she: Sitting, letter: u8) -> Bool {
+  [position] = she.marked() else return false
+  she.lines().split('/').get(position)?.has(letter) == true
+}
+
+test "five lines of a draft fit in 80 by 24, however many keys are recorded" {
+  var she = lettered("abcde")
+  she.press("Ctrl-T")
+  she.press_together("Shift-Tab ".repeat(100))
+  expect she.outcome(5) == "|a/|b/|c/|d/|e" and not she.says("Page")
+  she.press("Ctrl-T")
+  expect she.lines() == "a|/b|/c|/d|/e|" and not she.says("Page")
+}
+
+test "the current line is in view after each Up and Down, in any window that has room" {
+  columns = each(20, 40, 80)
+  for rows in [10, 11, 12, 13, 14, 15, 16, 17, 18, 24, 46, 47] {
+    var she = lettered(twenty, (columns, rows))
+    if she.says_too_small() {
+      expect rows < 17 and columns < 80 and not she.says("┃")
+      continue
+    }
+
+    for (name, letters) in [("↑", twenty.bytes.reversed()), ("↓", copy twenty.bytes)] {
+      for letter in letters {
+        expect is_writing(she, letter) and she.names_paging() == (she.lines().count("|") < 20)
+        she.press(name)
+      }
+    }
+  }
+}
+
+test "she can page away from the current line, and any other key brings it back" {
+  var she = lettered(twenty)
+  she.press("PageUp PageUp PageUp")
+  expect she.lines().starts_with("a|/b|") and she.marked().is_empty()
+  she.press(
+    each(
+      "↓",
+      "→",
+      "x",
+      "Enter",
+      "Ctrl-K Ctrl-K",
+      "Ctrl-Z t",
+      "Ctrl-R",
+      "Ctrl-C",
+      "Ctrl-T Ctrl-T",
+      "Esc m",
+    )
+  )
+  expect is_writing(she, 't')
+}
+
+test "Page Up pages as usual when it ends a warning, even one that wraps" {
+  var she = lettered(twenty, (each(40, 48, 80), 24))
+  she.press("PageUp")
+  paged = she.text()
+  she.press("{each("Ctrl-C", "Ctrl-N")} PageUp")
+  expect she.text() == paged
+}
+
+test "undo scrolls to the line that it makes current" {
+  var she = lettered(twenty)
+  she.press("x" + " ↑".repeat(19) + " Ctrl-Z")
+  expect is_writing(she, 't')
+}
+
+test "the current line stays in view as the window shrinks and grows" {
+  var she = lettered("abcdefg")
+  for rows in [12, 24, 5, 12, 10] {
+    she.resize((80, rows))
+    expect if rows == 5 { she.says_too_small() } else { is_writing(she, 'g') }
+  }
+}
+
+test "in any window, each stage shows every line, or how to reach it, or that it's too small" {
+  (letters, keys) = (each("a", "abcde", twenty), each("", "Ctrl-T", "Ctrl-T End Ctrl-T"))
+  for columns in [12, 15, 20, 40, 80] {
+    for rows in 4..=24 {
+      var she = lettered(letters, (columns, rows)), seen = Set<u8>()
+      she.press(keys)
+      if she.says_too_small() {
+        expect not she.says("┃") and (columns < 80 or rows < 10)
+        continue
+      }
+
+      for name in List.filled(40, "PageUp") + List.filled(40, "PageDown") {
+        text = she.text()
+        in_sight = letters.bytes.filter(letter => text.contains("{Char(letter)}┃"))
+        expect text.count("┃") == in_sight.size
+        if in_sight.size < letters.size { expect she.names_paging() }
+        seen.extend(in_sight)
+        if seen.size == letters.size { break }
+        she.press(name)
+      }
+
+      expect seen.size == letters.size
+    }
+  }
+}

@@ -7,7 +7,7 @@ import ./game { Game }
 import ./levels { Level }
 import ./player
 import ./puzzle { Puzzle }
-import ./samples { small_puzzle }
+import ./samples { small_puzzle, written }
 import ./view
 
 pub data Sitting { app: App, session: ui.Session, frame: Frame }
@@ -43,6 +43,26 @@ pub fn Sitting.opening(take shared: Puzzle, size: (Int, Int) = (80, 24)) -> Sitt
 // She has just pressed m in the menu.
 pub fn Sitting.making(size: (Int, Int) = (80, 24)) -> Sitting {
   Sitting.in_menu(size: size).after("m")
+}
+
+// She has written these lines in the maker, and the last is current. They have no locks.
+pub fn Sitting.writing(lines: Str, size: (Int, Int) = (80, 24)) -> Sitting {
+  var she = Sitting.making(size)
+  typed = lines.split('/').map(line => {
+    after_caret = line.size - 1 - line.find_or_end('|')
+    line.replace("|", "") + player.bytes_for("←").repeat(after_caret)
+  })
+
+  she.send(typed.join(player.bytes_for("Enter")))
+  expect written(she.app.maker.draft.sheet.board()) == lines
+  she
+}
+
+// She has followed README.md's steps for making a puzzle, and is in Record, about to save.
+pub fn Sitting.sleepy_cats() -> Sitting {
+  Sitting.making()
+    .after("s l e e p y y Space c a t s Home Enter r e d d Space f o x e s Home")
+    .after("Ctrl-T Tab Bksp")
 }
 
 // The names have spaces between them, as in "Ctrl-T Tab x". The screen is drawn after each key.
@@ -115,6 +135,13 @@ pub fn Sitting.marked(self) -> List<Size> {
   }
 
   marked
+}
+
+// Whether q in the menu would only warn her. It leaves her own screen as it is.
+pub fn Sitting.is_warned_by_q(self) -> Bool {
+  twin = Sitting.new(@app).after("Esc q")
+  expect twin.says("Unsaved draft") != twin.session.has_quit()
+  twin.says("Unsaved draft")
 }
 
 pub fn Sitting.names_paging(self) -> Bool { @says("Page Up") and @says("Page Down") }

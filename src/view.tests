@@ -29,6 +29,33 @@ test "Ctrl-N deals another puzzle, with no keys or hints" {
   expect she.lines() != first
 }
 
+test "the menu names the maker, and comes back to it as it was" {
+  var she = Sitting.sleepy_cats()
+  before = she.text()
+  she.press("Esc")
+  expect she.says("m make")
+  she.press("Enter x Ctrl-Z Ctrl-R Ctrl-N Esc m")
+  expect she.text() == before
+}
+
+test "the puzzle in play and the draft each wait while she's with the other" {
+  var she = Sitting.in_menu()
+  she.press("Enter →")
+  playing = she.text()
+  she.press("Esc m a Esc Esc")
+  expect she.text() == playing and she.says("1 key,")
+  she.press("Esc q")
+  expect she.says("Unsaved draft") and not she.session.has_quit()
+  she.press("m")
+  expect she.lines() == "a|"
+  she.press("Ctrl-N")
+  expect she.says("Unsaved draft") and she.lines() == "a|"
+  she.press("b Ctrl-N")
+  expect she.says("Unsaved draft") and she.lines() == "ab|"
+  she.press("Esc q q")
+  expect she.session.has_quit()
+}
+
 test "a screen of any size can be drawn" (columns: u8, rows: u8, screen: Screen) {
   state = App { ..Sitting.playing().app, screen }
   _ = Sitting.new(state, (Int(columns), Int(rows)), typed_ahead: "Tab a b c")
