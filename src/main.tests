@@ -16,19 +16,24 @@ with Env = FakeEnv.new(),
   Stdout, Console = FakeStdout.new(),
   Terminal = FakeTerminal.new()
 
+// The keys with these names arrive together, this long from now.
+fn press_at(delay: Duration, names: Str) {
+  Stdin.after(delay, names.words().map(name => player.bytes_for(name)).join(""))
+}
+
 test "q quits from the menu, and the terminal is put back" {
   // If the q were lost, the program would rightly keep running.
   run_as_written()
-  Stdin.after(1s, "\r")
-  Stdin.after(2s, "\x1b")
-  Stdin.after(3s, "q")
+  press_at(1s, "Enter")
+  press_at(2s, "Esc")
+  press_at(3s, "q")
   expect main() == 0 and Terminal.mode is :normal
   expect Stdout.out.contains("goal")
 }
 
 test "Ctrl-C isn't a success" {
   run_as_written()
-  Stdin.after(1s, "\x03")
+  press_at(1s, "Ctrl-C")
   expect main() == 130
 }
 
@@ -47,8 +52,8 @@ test "it says so if there's no terminal" {
 test "a friend's puzzle can be solved, and Enter then opens the menu" {
   run_as_written()
   Env.arguments = [puzzle_file.save(small_puzzle())]
-  Stdin.after(1s, "\t\x7f")
-  Stdin.after(2s, "\rq")
+  press_at(1s, "Tab Bksp")
+  press_at(2s, "Enter q")
   expect main() == 0 and Stdout.out.contains("Solved")
 }
 
@@ -66,7 +71,7 @@ test "a file of 65,536 bytes opens, and a larger one is refused" {
   Env.arguments = ["padded.json"]
   contents = puzzle_file.encode(small_puzzle())
   Fs.files["padded.json"] = contents.pad_end(65_537).into_bytes()
-  Stdin.after(1s, "\x03")
+  press_at(1s, "Ctrl-C")
   expect main() == 1 and Stdout.out.is_empty()
   expect Log.lines == ["carets: can't play that file: it has more than 65,536 bytes"]
 
@@ -78,8 +83,8 @@ test "a seed deals the same puzzle each time, and another seed doesn't" {
   run_as_written()
   for seed in ["7", "7", "8"] {
     Env.arguments = ["--seed", seed]
-    Stdin.after(1s, "\r\x13")
-    Stdin.after(2s, "\x03")
+    press_at(1s, "Enter Ctrl-S")
+    press_at(2s, "Ctrl-C")
     _ = main()
   }
 
@@ -90,26 +95,26 @@ test "a seed deals the same puzzle each time, and another seed doesn't" {
 test "without a seed, runs don't all deal the same puzzle" {
   run_as_written()
   for _ in 0..2 {
-    Stdin.after(1s, "\r\x13")
-    Stdin.after(2s, "\x03")
+    press_at(1s, "Enter Ctrl-S")
+    press_at(2s, "Ctrl-C")
     _ = main()
   }
 
   expect Fs.files["carets-1.json"] != Fs.files["carets-2.json"]
 }
 
-// Presses these keys a second apart, and then Ctrl-C, twice in case it warns. Returns the exit
-// code.
-fn run_with(keys: [Str]) -> u8 {
-  for at, sent in keys { Stdin.after(1s * (at + 1), sent) }
-  Stdin.after(1s * (keys.size + 1), "\x03\x03")
+// Presses these groups of keys a second apart, and then Ctrl-C, twice in case it warns. Returns the
+// exit code.
+fn run_with(groups: [Str]) -> u8 {
+  for at, names in groups { press_at(1s * (at + 1), names) }
+  press_at(1s * (groups.size + 1), "Ctrl-C Ctrl-C")
   main()
 }
 
 // Opens a puzzle, presses these keys, and then quits by Ctrl-C.
-fn play(keys: [Str]) {
+fn play(groups: [Str]) {
   Env.arguments = [puzzle_file.save(small_puzzle())]
-  expect run_with(keys) == 130
+  expect run_with(groups) == 130
 }
 
 const leave_screen = "\x1b[?1049l"
@@ -124,22 +129,22 @@ fn last_screen() -> tui.Frame {
 
 test "Ctrl-Z in the menu neither leaves the screen nor undoes a key" {
   run_as_written()
-  play(["\x1b[C", "\x1b", "\x1a", "\x1b"])
+  play(["→", "Esc", "Ctrl-Z", "Esc"])
   expect times_the_shell_was_shown() == 1
   expect last_screen().text().contains("1 key, par 2")
 }
 
 // The ways from one screen to another.
-table Step        | sent: Str {
-  escape          | "\x1b"
-  enter           | "\r"
-  solve           | "\x12\t\x7f"
+table Step        | names: Str {
+  escape          | "Esc"
+  enter           | "Enter"
+  solve           | "Ctrl-R Tab Bksp"
   hint            | "?"
-  undo            | "\x1a"
-  enter_and_undo  | "\r\x1a"
-  escape_and_undo | "\x1b\x1a"
+  undo            | "Ctrl-Z"
+  enter_and_undo  | "Enter Ctrl-Z"
+  escape_and_undo | "Esc Ctrl-Z"
   make            | "m"
-  switch_stage    | "\x14"
+  switch_stage    | "Ctrl-T"
 }
 
 type Steps = List<Step> where it.size <= 6
@@ -147,22 +152,22 @@ type Steps = List<Step> where it.size <= 6
 test "Ctrl-Z never leaves the screen, wherever she is and in any window" (steps: Steps, rows: u8) {
   run_as_written()
   Terminal.rows = 1 + Int(rows) % 30
-  play(steps.map(step => step.sent) + ["\x1a"])
+  play(steps.map(step => step.names) + ["Ctrl-Z"])
   expect times_the_shell_was_shown() == 1
 }
 
 test "with an unsaved draft, it takes two presses of q in a row to quit" {
   run_as_written()
   Env.arguments = ["--seed", "7"]
-  (last_keys, exit_code) = each(("qq", 0), ("q", 130), ("q7q", 130), ("q\x0cq", 130))
-  expect run_with(["\r\x1b[C", "\x1b", "ma", "\x1b", last_keys]) == exit_code
+  (last_keys, exit_code) = each(("q q", 0), ("q", 130), ("q 7 q", 130), ("q Ctrl-L q", 130))
+  expect run_with(["Enter →", "Esc", "m a", "Esc", last_keys]) == exit_code
 }
 
 // Presses the keys with these names, a second apart. The last has to end the program, and no other.
 fn expect_exit(names: Str, exit_code: u8) {
   began = Clock.monotonic()
   pressed = names.words().list()
-  for at, name in pressed { Stdin.after(1s * (at + 1), player.bytes_for(name)) }
+  for at, name in pressed { press_at(1s * (at + 1), name) }
   expect main() == exit_code
   expect (Clock.monotonic() - began).seconds() == pressed.size
 }
@@ -198,7 +203,7 @@ test "no single press of a key throws away an unsaved draft, even after another 
   run_as_written()
   (screen, stage) = (each(app.Screen.all), each(maker.Stage.all))
   Terminal.rows = each(1, 24)
-  earlier = each("", "q", "\x03", "\x0e")
+  earlier = each("", player.bytes_for("q"), player.bytes_for("Ctrl-C"), player.bytes_for("Ctrl-N"))
   var scene = App.new(1)
   scene.open(small_puzzle())
   for glyph in "ab cd".bytes { scene.maker.press(:change(:insert(board.Glyph(glyph)))) }
@@ -221,7 +226,7 @@ test "no single press of a key throws away an unsaved draft, even after another 
 
 test "a signal ends the program at once, even with an unsaved draft" {
   run_as_written()
-  Stdin.after(1s, "mabc")
+  press_at(1s, "m a b c")
   Signals.after(2s, each(:term, :int, :hup))
   _ = main()
   expect Terminal.mode is :normal and Signals.exit_signal is not none
@@ -229,8 +234,8 @@ test "a signal ends the program at once, even with an unsaved draft" {
 
 // Makes README.md's puzzle, and saves it as carets-1.json.
 fn make_sleepy_cats() {
-  keys = "msleepyy cats\x1b[H\rredd foxes\x1b[H\x14\t\x7f\x13"
-  expect run_with([keys]) == 130 and last_screen().text().contains("carets-1.json, par 2")
+  expect run_with(["m {player.sleepy_cats} Ctrl-S"]) == 130
+    and last_screen().text().contains("carets-1.json, par 2")
   Stdout.out.clear()
   Env.arguments = ["--edit", "carets-1.json"]
 }
@@ -238,7 +243,7 @@ fn make_sleepy_cats() {
 test "--edit opens a puzzle in Write, on its first line, with its keys and nothing to undo" {
   run_as_written()
   make_sleepy_cats()
-  expect run_with([each("", "\x1a")]) == 130 and times_the_shell_was_shown() == 1
+  expect run_with([each("", "Ctrl-Z")]) == 130 and times_the_shell_was_shown() == 1
   frame = last_screen()
   expect frame.text().trim().starts_with("Write")
     and player.listed(frame, "keys") == ["Tab", "Bksp"]
@@ -252,7 +257,7 @@ test "a draft that was opened is saved as the same puzzle in a new file, and isn
   make_sleepy_cats()
   first = copy Fs.files["carets-1.json"]
   is_saved = each(true, false)
-  expect run_with(["\x1a", if is_saved { "\x13" } else { "" }, "\x1b", "q"]) == 0
+  expect run_with(["Ctrl-Z", if is_saved { "Ctrl-S" } else { "" }, "Esc", "q"]) == 0
   expect Fs.files["carets-1.json"] == first
   expect Fs.files.get("carets-2.json") == if is_saved { some(first) } else { none }
 }
@@ -277,25 +282,23 @@ test "--edit without a file is a usage error" {
 }
 
 // Runs the program with these arguments and keys, and returns the screen that they leave.
-fn screen_after(take arguments: List<Text>, keys: [Str]) -> tui.Frame {
+fn screen_left_by(take arguments: List<Text>, groups: [Str]) -> tui.Frame {
   Env.arguments = arguments
   Stdout.out.clear()
-  expect run_with(keys) == 130
+  expect run_with(groups) == 130
   last_screen()
 }
 
-const ctrl_w = "\x17"
-
 test "a puzzle that's made with Ctrl-W is won by it, hints at it and opens with it in the maker" {
   run_as_written()
-  writing = "mbig old cats\x1b[Z\ra red fox\x1b[Z"
-  recorded = screen_after([], [writing, "\x14", ctrl_w, "\x13"])
+  writing = "m b i g Space o l d Space c a t s Shift-Tab Enter a Space r e d Space f o x Shift-Tab"
+  recorded = screen_left_by([], [writing, "Ctrl-T", "Ctrl-W", "Ctrl-S"])
   expect player.read_rows(recorded, [3, 5], player.is_locked) == "big |cats/a |fox"
   expect recorded.text().contains("carets-1.json, par 1")
 
-  expect screen_after(["carets-1.json"], [ctrl_w]).text().contains("Solved at par: 100 points")
-  expect player.listed(screen_after(["carets-1.json"], ["?"]), "hint") == ["Ctrl-W"]
-  expect player.listed(screen_after(["--edit", "carets-1.json"], []), "keys") == ["Ctrl-W"]
+  expect screen_left_by(["carets-1.json"], ["Ctrl-W"]).text().contains("Solved at par: 100 points")
+  expect player.listed(screen_left_by(["carets-1.json"], ["?"]), "hint") == ["Ctrl-W"]
+  expect player.listed(screen_left_by(["--edit", "carets-1.json"], []), "keys") == ["Ctrl-W"]
 }
 
 test "Ctrl-W can beat the par of an older file, and is then saved as its solution" {
@@ -304,34 +307,36 @@ test "Ctrl-W can beat the par of an older file, and is then saved as its solutio
   // Its solution is four Backspaces.
   older = `{"lines":["big old |cats"],"goal":["big cats"],"solution":"LS0tLQ=="}`
   Fs.files["older.json"] = copy older.bytes
-  won = screen_after(["older.json"], [ctrl_w, "\x13"])
+  won = screen_left_by(["older.json"], ["Ctrl-W", "Ctrl-S"])
   expect won.text().contains("Solved 3 under par: 400 points")
 
-  shared = screen_after(["carets-1.json"], [ctrl_w]).text()
+  shared = screen_left_by(["carets-1.json"], ["Ctrl-W"]).text()
   expect shared.contains("1 key, par 1") and shared.contains("Solved at par")
 }
 
 test "Ctrl-W does nothing in the menu, and is one key in a puzzle that the game deals" {
   run_as_written()
   seed: List<Text> = ["--seed", "7"]
-  expect screen_after(seed, [ctrl_w]).text() == screen_after(seed, []).text()
+  expect screen_left_by(seed, ["Ctrl-W"]).text() == screen_left_by(seed, []).text()
 
-  dealt = screen_after(seed, [ctrl_w, "\r"])
+  dealt = screen_left_by(seed, ["Ctrl-W", "Enter"])
   expect player.marked_rows(dealt, 1, _ => false) == "quick oy|tetrs stretch/ba|hfgul ants roar"
   expect dealt.text().contains("0 keys, par 6")
 
-  erased = screen_after(seed, [ctrl_w, "\r", ctrl_w])
+  erased = screen_left_by(seed, ["Ctrl-W", "Enter", "Ctrl-W"])
   expect player.marked_rows(erased, 1, _ => false) == "quick |tetrs stretch/|hfgul ants roar"
   expect erased.text().contains("1 key, par 6")
 
-  knot = screen_after(seed, ["\x1b[F\r"]).text()
+  knot = screen_left_by(seed, ["End Enter"]).text()
   expect knot.count("┃") == 5 and knot.count("goal") == 5 and knot.contains("Ctrl-W erase word")
 }
 
 test "Esc and Tab, sent together, are Shift-Tab, and Esc alone still opens the menu" {
   run_as_written()
-  jumped = screen_after(["--seed", "7"], ["\r", "\x1b\t"])
+  jumped = screen_left_by(["--seed", "7"], ["Enter", "Esc Tab"])
   expect player.marked_rows(jumped, 1, _ => false) == "quick |oytetrs stretch/|bahfgul ants roar"
   expect jumped.text().contains("1 key, par 6") and player.listed(jumped, "keys") == ["Shift-Tab"]
-  expect screen_after(["--seed", "7"], ["\r", "\x1b", "\t"]).text().contains("back to the puzzle")
+  expect screen_left_by(["--seed", "7"], ["Enter", "Esc", "Tab"])
+    .text()
+    .contains("back to the puzzle")
 }

@@ -50,6 +50,10 @@ pub fn keys_named(names: Str) -> List<Key> { names.words().map(name => keycap_na
 
 pub fn names_of(keys: [Key]) -> Text { keys.map(key => keycap_for(key).name).join(" ") }
 
+// README.md's steps for making a puzzle, from a blank draft until it's ready to save.
+pub const sleepy_cats =
+  "s l e e p y y Space c a t s Home Enter r e d d Space f o x e s Home " + "Ctrl-T Tab Bksp"
+
 // What a terminal sends for any key, including those that don't go to the carets, or for a paste or
 // a click.
 pub fn bytes_for(name: Str) -> Text {

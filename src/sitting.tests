@@ -58,12 +58,8 @@ pub fn Sitting.writing(lines: Str, size: (Int, Int) = (80, 24)) -> Sitting {
   she
 }
 
-// She has followed README.md's steps for making a puzzle, and is in Record, about to save.
-pub fn Sitting.sleepy_cats() -> Sitting {
-  Sitting.making()
-    .after("s l e e p y y Space c a t s Home Enter r e d d Space f o x e s Home")
-    .after("Ctrl-T Tab Bksp")
-}
+// She has made README.md's puzzle, and is in Record, about to save it.
+pub fn Sitting.sleepy_cats() -> Sitting { Sitting.making().after(player.sleepy_cats) }
 
 // The names have spaces between them, as in "Ctrl-T Tab x". The screen is drawn after each key.
 pub fn Sitting.press(edit self, names: Str) {
