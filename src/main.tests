@@ -6,7 +6,7 @@ import extra/tui
 import ./board
 import ./maker
 import ./player
-import ./samples { small_puzzle }
+import ./samples { friends_puzzle, small_puzzle }
 
 with Env = FakeEnv.new(),
   Fs, Disk, FileInfo, FileControl = FakeDisk.new(),
@@ -185,6 +185,11 @@ test "with a blank draft, or one that has just been saved, one Ctrl-C quits" {
   expect_exit("m {each("", "a Bksp", "a b c Ctrl-T Bksp Ctrl-S")} Ctrl-C", 130)
 }
 
+test "a code that isn't known as a key leaves the warning standing" {
+  run_as_written()
+  expect_exit("m a b c Ctrl-C KeypadMiddle Ctrl-C", 130)
+}
+
 test "one key's warning never lets another key quit" {
   run_as_written()
   expect_exit("m a b c Ctrl-N Ctrl-C Ctrl-N Ctrl-C Esc q Ctrl-C q q", 0)
@@ -339,4 +344,40 @@ test "Esc and Tab, sent together, are Shift-Tab, and Esc alone still opens the m
   expect screen_left_by(["--seed", "7"], ["Enter", "Esc", "Tab"])
     .text()
     .contains("back to the puzzle")
+}
+
+const first_of_seed_7 = "quick oy|tetrs stretch/ba|hfgul ants roar"
+
+test "README.md's first puzzle runs as shown" {
+  run_as_written()
+  expect player.seen_board(screen_left_by(["--seed", "7"], ["Enter"])) == first_of_seed_7
+  won = screen_left_by(["--seed", "7"], ["Enter", "→ → Del ← ← s"])
+  expect won.text().contains("★★★  Solved at par: 100 points")
+}
+
+test "after a friend's puzzle, Ctrl-N deals the seed's first puzzle of the menu's level" {
+  run_as_written()
+  arguments: List<Text> = [puzzle_file.save(friends_puzzle()), "--seed", "7"]
+  lockstep = screen_left_by(arguments, ["Ctrl-N"])
+  expect lockstep.text().contains("1  Lockstep") and player.seen_board(lockstep) == first_of_seed_7
+
+  back = screen_left_by(arguments, ["Esc", "↓ ↓ ↓", "Esc"])
+  expect player.seen_board(back) == "|sleepyy cats/|redd foxes"
+
+  locks = screen_left_by(arguments, ["Esc", "↓ ↓ ↓", "Esc", "Ctrl-N"])
+  expect locks.text().contains("4  Locks") and locks.text().contains("par 6")
+
+  // The fake terminal has no colors, so a lock is only underlined.
+  expect player.marked_rows(locks, 1, style => style.underline)
+    == "shaGgy mu|LEsss/st|riPeD eelSl tRace/frostY rhinos| marchhg"
+}
+
+test "each save takes the first free name, and leaves the other files alone" {
+  run_as_written()
+  Fs.files["gift.json"] = puzzle_file.encode(friends_puzzle()).into_bytes()
+  Fs.files["carets-2.json"] = copy "shopping list".bytes
+  (presses, name) = each(("Ctrl-S", "carets-1.json"), ("Ctrl-S Ctrl-S", "carets-3.json"))
+  expect screen_left_by(["gift.json"], [presses]).text().contains("carets {name}")
+  expect Fs.files[name] == Fs.files["carets-1.json"] and Fs.files[name] == Fs.files["gift.json"]
+  expect Fs.files["carets-2.json"] == "shopping list"
 }

@@ -1,7 +1,10 @@
 // What has to stay whole in a narrow window.
+import system { FakeDisk }
 import extra/tui { Run }
 import ./samples
 import ./sitting { Sitting }
+
+with Fs, Disk, FileInfo, FileControl = FakeDisk.new()
 
 const legend: List<Text> = [
   "← → step",
@@ -89,6 +92,16 @@ test "in any window from 40 by 24, a warning, a merge at a lock and her score ar
     she.resize((columns, 24))
     expect she.text().words().list().join(" ").contains(message)
   }
+}
+
+test "the notice that names a saved file keeps to one row, and may be cut" {
+  (columns, notice) = each(
+    (58, "Saved. A friend can play it with: carets carets-1.json"),
+    (40, "Saved. A friend can play it with: c…"),
+  )
+
+  she = Sitting.opening(samples.friends_puzzle(), (columns, 24)).after("Ctrl-S")
+  expect she.notice() == notice and she.text().count("carets-1") == notice.count("carets-1")
 }
 
 test "the foot leaves the lines their room in a short window, however narrow" {

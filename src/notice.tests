@@ -1,6 +1,6 @@
 // What the screen says about a key in play, and for how long.
 import ./player
-import ./samples { board, solved_by }
+import ./samples { board, friends_puzzle, solved_by }
 import ./sitting { Sitting }
 
 test "the screen explains a key that treated the carets differently" {
@@ -8,6 +8,13 @@ test "the screen explains a key that treated the carets differently" {
   expect she.says("Carets met, and merged.")
   she.press(each("Ctrl-Z", "Ctrl-R"))
   expect not she.says("merged")
+}
+
+test "a notice outlasts a hint, and ends at the next move" {
+  var she = Sitting.opening(friends_puzzle()).after("↑ ?")
+  expect she.notice() == "Carets met, and merged." and she.listed("hint") == ["Tab"]
+  she.press("→")
+  expect she.notice() == "" and she.lines() == "s|leepyy cats/redd foxes"
 }
 
 test "each twist is explained, and a merge comes before the others" {

@@ -65,6 +65,7 @@ pub fn bytes_for(name: Str) -> Text {
     "PageUp" => "\x1b[5~"
     "PageDown" => "\x1b[6~"
     "F1" => "\x1bOP"
+    "KeypadMiddle" => "\x1b[E"
     "Paste-q" => "\x1b[200~q\x1b[201~"
     "Click" => "\x1b[<0;3;2M\x1b[<0;3;2m"
     else => keycap_named(name).sent[0]

@@ -1,6 +1,7 @@
 // The warning about an unsaved draft, on all three screens. main.tests has the exit codes, and
 // tries every key on the real `main`.
 import system { FakeDisk }
+import ./samples { friends_puzzle }
 import ./sitting { Sitting }
 
 with Fs, Disk, FileInfo, FileControl = FakeDisk.new()
@@ -87,4 +88,28 @@ test "a click or a resize isn't a key, so the warning stands" {
   she.resize((60, 20))
   she.press("q")
   expect she.session.has_quit()
+}
+
+test "a code that isn't known as a key doesn't end a warning" {
+  expect Sitting.making().after("a b c Ctrl-C KeypadMiddle").says("Press Ctrl-C again")
+}
+
+test "in play, a warning takes a notice's place until it ends" {
+  var she = Sitting.opening(friends_puzzle()).after("Esc m a Esc Esc ↑")
+  expect she.notice() == "Carets met, and merged."
+  she.press("Ctrl-C")
+  expect she.notice() == "Unsaved draft. Press Ctrl-C again to quit."
+  she.press("7")
+  expect she.notice() == "Carets met, and merged." and she.says(" 1 key,")
+}
+
+test "in the maker, a warning takes a notice's place until it ends" {
+  var she = Sitting.making().after("a b Ctrl-S")
+  expect she.notice() == "Not saved: there's nothing to correct"
+  she.press("Ctrl-C")
+  expect she.notice() == "Unsaved draft. Press Ctrl-C again to quit."
+  she.press("7")
+  expect she.notice() == "Not saved: there's nothing to correct"
+  she.press("Ctrl-T")
+  expect she.notice() == ""
 }
