@@ -6,9 +6,9 @@ import ./board { Board, Glyph, Letter }
 import ./marks { Mistakes }
 import ./signs { Content }
 import ./small_window
+import ./styles
 
 const caret_style = Style { color: :cyan, bold: true }
-const locked_style = Style { color: :black, background: :yellow, underline: true }
 const extra_style = Style { color: :red, bold: true }
 const missing_style = Style { color: :green, bold: true, reverse: true }
 const done_style = Style { color: :green, bold: true }
@@ -118,10 +118,6 @@ fn show_line(current: Board, row: Size, goal: [Glyph], room: Room, is_chosen: Bo
   })
 }
 
-pub fn lock_legend() -> List<Run> {
-  [glyph_run('x', locked_style), Run { text: " locked", style: goal_style }]
-}
-
 // Each of the runs is one cell.
 fn show_row(take title: List<Run>, runs: [Run], offset: Size, room: Room) {
   sight = signs.sight(runs.map(content_of), offset, room.width + room.spare)
@@ -169,7 +165,7 @@ fn line_runs(current: Board, row: Size, mistakes: Mistakes) -> List<Run> {
 
     letter = line.get(column) else break
     style = if letter.is_locked {
-      locked_style
+      styles.locked
     } else if mistakes.extra.has(column) {
       extra_style
     } else {

@@ -1,12 +1,9 @@
 // The notices and the names of the keys, at the foot of the screen.
 import extra/term_ui as ui
 import extra/tui { Run, Style }
-import ./board_view
 import ./maker { Discard }
-import ./screen_parts { muted }
+import ./styles
 import ./twists
-
-const notice_style = Style { color: :yellow }
 
 // The blank columns on each side of the screen.
 pub const side_padding = 2
@@ -21,7 +18,7 @@ pub fn Foot.new(window_columns: Size, window_rows: Size) -> Foot {
   }
 }
 
-pub fn Foot.show_text(self, message: Str, style: Style = notice_style) {
+pub fn Foot.show_text(self, message: Str, style: Style = styles.notice) {
   ui.styled_text([Run { text: message, style }], wraps: @wraps)
 }
 
@@ -36,7 +33,7 @@ pub fn Foot.show_notice(self, warned_of: Discard?, notice: Str) {
   }
 
   ui.column(height: :fixed(rows), () => {
-    if wrapped.has(message) { @show_text(message) } else { ui.label(message, style: notice_style) }
+    if wrapped.has(message) { @show_text(message) } else { ui.label(message, style: styles.notice) }
   })
 }
 
@@ -48,7 +45,8 @@ pub fn Foot.show_legend(self) {
     ("↑ ↓", "lines"),
   ])
   edits = entries([("a-z Space", "type"), ("Backspace Delete", "erase"), ("Ctrl-W", "erase word")])
-  @show_entries(edits + [board_view.lock_legend()], gap: "   ")
+  lock = entry(Run { text: "x", style: styles.locked }, "locked")
+  @show_entries(edits + [lock], gap: "   ")
 }
 
 pub fn Foot.show_pairs(self, pairs: [(Str, Str)]) { @show_entries(entries(pairs), gap: "   ") }
@@ -63,19 +61,23 @@ pub fn Foot.show_shortcuts(self, pairs: [(Str, Str)]) {
 }
 
 fn entries(pairs: [(Str, Str)]) -> List<List<Run>> {
-  pairs.map(((keys, action)) => [Run { text: keys }, Run { text: " {action}", style: muted }])
+  pairs.map(((keys, action)) => entry(Run { text: keys }, action))
+}
+
+fn entry(take sample: Run, meaning: Str) -> List<Run> {
+  [sample, Run { text: " {meaning}", style: styles.muted }]
 }
 
 // It wraps only between entries.
 fn Foot.show_entries(self, listed: [List<Run>], gap: Str) {
   var rows = List<List<Run>>()
-  for entry in listed {
+  for runs in listed {
     if edit rows.last() is some(row)
-        and (not @wraps or tui.row_width(row) + gap.size + tui.row_width(entry) <= @width) {
+        and (not @wraps or tui.row_width(row) + gap.size + tui.row_width(runs) <= @width) {
       row.push(Run { text: gap })
-      row.extend(entry)
+      row.extend(runs)
     } else {
-      rows.push(entry)
+      rows.push(runs)
     }
   }
 

@@ -4,10 +4,11 @@ import extra/tui { Style }
 import ./board_view { Chosen }
 import ./draft { Draft }
 import ./foot { Foot }
+import ./key_list
 import ./keyboard
 import ./maker { Maker, Stage }
 import ./puzzle_file
-import ./screen_parts { muted, show_keys, title_style }
+import ./styles
 
 pub fn show(edit state: Maker, footer: Foot) {
   ui.intercept_keys(event => {
@@ -83,12 +84,12 @@ table heading(stage: Stage) -> (Str, Str) {
 fn show_heading(state: Maker) {
   (title, lesson) = heading(state.stage)
   ui.row(gap: 3, () => {
-    ui.label(title, style: title_style)
+    ui.label(title, style: styles.title)
     ui.spacer()
     ui.label(state.draft.keys.size.with_noun("key", "keys"), style: Style { bold: true })
   })
 
-  ui.label(lesson, style: muted)
+  ui.label(lesson, style: styles.muted)
 }
 
 fn show_draft(state: Maker, columns: Size, rows: Size) {
@@ -101,6 +102,6 @@ fn show_draft(state: Maker, columns: Size, rows: Size) {
     :record => board_view.show_without_goal(made.outcome)
   })
 
-  max_rows = if state.stage is :record { max(rows / 5, 1) } else { 1 }
-  show_keys("keys", made.keys, columns, max_rows)
+  max_rows = if state.stage is :record { key_list.share_of(rows) } else { 1 }
+  key_list.show("keys", made.keys, columns, max_rows)
 }

@@ -1,6 +1,7 @@
 // What's drawn when the window can't show everything.
 import extra/term_ui as ui
 import extra/tui { Style }
+import ./styles
 
 pub const bar_width = 1
 
@@ -22,12 +23,16 @@ pub table help(columns: Size) -> List<Text> {
 }
 
 pub fn show_help(columns: Size) {
-  for row in help(columns) { ui.label(row, style: Style { color: :yellow }) }
+  for row in help(columns) { ui.label(row, style: styles.notice) }
 }
 
 // It floats over the rest, since there may be no row to spare.
 pub fn show_too_small() {
   ui.overlay(:center, width: :fill, () => {
-    ui.text("The window is too small.", style: Style { color: :yellow, bold: true }, align: :center)
+    ui.text(
+      "The window is too small.",
+      style: Style { ..styles.notice, bold: true },
+      align: :center,
+    )
   })
 }

@@ -6,14 +6,15 @@ import ./board { Key }
 import ./board_view
 import ./foot { Foot }
 import ./game { Game }
+import ./key_list
 import ./keyboard
 import ./levels { Level }
 import ./maker { Discard, Maker }
 import ./maker_view
 import ./puzzle_file
 import ./score
-import ./screen_parts { muted, show_keys, title_style }
 import ./small_window
+import ./styles
 
 // The menu's title, a row of its text and one level, with blank rows around them.
 const least_menu_rows = 7
@@ -65,7 +66,7 @@ fn end_warning_at_other_keys(edit state: Maker) {
 
 fn show_menu(edit state: App, footer: Foot) {
   ui.with_size((columns, rows) => ui.column(height: :fill, gap: 1, padding: (0, 1), () => {
-    ui.label("C A R┃E T S   I┃N   L O C K┃S T E P", style: title_style)
+    ui.label("C A R┃E T S   I┃N   L O C K┃S T E P", style: styles.title)
     ui.text(
       "Each misspelled line has a caret, and every key you press goes to all of them. Use uneven "
         + "words and line ends to make them do different things, in as few keys as you can."
@@ -136,12 +137,11 @@ fn show_round(edit round: Round, warned_of: Discard?, footer: Foot) {
     goal = round.game.puzzle.goal
     ui.component("{goal}", () => board_view.show(round.game.board, goal))
 
-    // Hints can't be put away, so they leave most of the room to the lines.
     if round.game.hints > 0 {
-      show_keys("hint", round.game.hinted_keys(), columns, max_rows: max(rows / 5, 1))
+      key_list.show("hint", round.game.hinted_keys(), columns, max_rows: key_list.share_of(rows))
     }
 
-    show_keys("keys", round.game.keys, columns, max_rows: 1)
+    key_list.show("keys", round.game.keys, columns, max_rows: 1)
   })
 
   show_foot(round, warned_of, footer)
@@ -172,7 +172,7 @@ fn show_heading(round: Round) {
   is_over_par = played.keys.size > played.puzzle.par()
   title = round.level.map(level => "{Int(level) + 1}  {level.title}") else "A friend's puzzle"
   ui.row(gap: 3, () => {
-    ui.label(title, style: title_style, width: :fill)
+    ui.label(title, style: styles.title, width: :fill)
     ui.label(played.board.carets.size.with_noun("caret", "carets"))
     ui.label(
       "{played.keys.size.with_noun("key", "keys")}, par {played.puzzle.par()}",
@@ -180,7 +180,7 @@ fn show_heading(round: Round) {
     )
   })
 
-  ui.label(round.level?.lesson else Level.lockstep.lesson, style: muted)
+  ui.label(round.level?.lesson else Level.lockstep.lesson, style: styles.muted)
 }
 
 fn show_foot(round: Round, warned_of: Discard?, footer: Foot) {
