@@ -4,8 +4,8 @@ import extra/term_ui as ui
 import extra/tui { Run, Style }
 import ./board { Board, Glyph, Letter }
 import ./marks { Mistakes }
+import ./page { Room }
 import ./signs { Content }
-import ./small_window
 import ./styles
 
 const caret_style = Style { color: :cyan, bold: true }
@@ -24,86 +24,36 @@ const margin = 6
 const rows_with_goal = 2
 
 // Any narrower, and the sign of a line that's cut short could cover its caret.
-const least_width = 4
-
-// The cells for a line's letters. A line slides to fit in `width`, whether or not there's a
-// scrollbar, and `spare` is that bar's width while there's none.
-data Room { width: Size, spare: Size }
-
-// The line that she's writing, which comes into view whenever `keys_seen` changes.
-pub data Chosen { row: Size, keys_seen: Size }
+const least_width = margin + 4
 
 pub fn show(current: Board, goal: [List<Glyph>]) {
   require goal.size == current.lines.size
 
-  lay_out(goal.size, rows_with_goal, (row, room) => show_line(current, row, goal[row], room))
+  page.show(goal.size, rows_with_goal, least_width, (row, room) => {
+    show_line(current, row, goal[row], room)
+  })
 }
 
-// As in play, but with a mark beside the line that she's writing.
-pub fn show_written(start: Board, goal: [List<Glyph>], chosen: Chosen) {
+// As in play, but the line that she's writing is marked, and comes into view.
+pub fn show_written(start: Board, goal: [List<Glyph>], chosen: page.Target) {
   require goal.size == start.lines.size
 
-  lay_out(goal.size, rows_with_goal, chosen, (row, room) => {
-    show_line(start, row, goal[row], room, is_chosen: row == chosen.row)
+  page.show(goal.size, rows_with_goal, least_width, chosen, (row, room) => {
+    show_line(start, row, goal[row], room, is_chosen: row == chosen.line)
   })
 }
 
 pub fn show_without_goal(current: Board) {
-  lay_out(current.lines.size, 1, (row, room) => {
-    offset = scroll_offset(current, row, [], room.width)
+  page.show(current.lines.size, 1, least_width, (row, room) => {
+    offset = slide_offset(current, row, [], room)
     show_row([], line_runs(current, row, Mistakes {}), offset, room)
-  })
-}
-
-// Fits the lines in the window. `show_one` is given a line's row, and the room for its letters.
-fn lay_out(
-  line_count: Size,
-  rows_per_line: Size,
-  chosen: Chosen? = none,
-  show_one: fn(Size, Room),
-) {
-  ui.with_size((columns, rows) => {
-    width = columns - margin - small_window.bar_width
-    spare_rows = rows - rows_per_line * line_count
-    page_rows = if spare_rows >= 0 { rows } else { rows - small_window.help(columns).size }
-    if width < least_width or page_rows < rows_per_line {
-      small_window.show_too_small()
-    } else if spare_rows < 0 {
-      small_window.hide_bar(page_rows)
-      scroll_page(page_rows, chosen, () => {
-        for row in 0..line_count { show_one(row, Room { width, spare: 0 }) }
-      })
-
-      small_window.show_help(columns)
-    } else {
-      // Spare rows go above and below the lines first, and then between them.
-      padding = if spare_rows >= 2 { 1 } else { 0 }
-      gap = if spare_rows > line_count { 1 } else { 0 }
-      ui.column(gap: gap, padding: (0, padding), () => {
-        for row in 0..line_count { show_one(row, Room { width, spare: small_window.bar_width }) }
-      })
-    }
-  })
-}
-
-// The library only scrolls by a distance, and doesn't say where it is. So a page that has a chosen
-// line is named to start from the top at each key or resize, and once that has been laid out, it's
-// scrolled to put the line in the middle.
-fn scroll_page(page_rows: Size, chosen: Chosen?, show_lines: fn()) {
-  line = chosen else return ui.scroll("board", takes_focus: false, show_lines)
-  ui.component("{line.keys_seen} {page_rows}", () => {
-    ui.scroll("board", takes_focus: false, show_lines)
-    if ui.has_changed("laid out", "{ui.visible_items("board")}") {
-      lines_above = (page_rows / rows_with_goal - 1) / 2
-      ui.scroll_by("board", rows_with_goal * (line.row - lines_above))
-    }
   })
 }
 
 fn show_line(current: Board, row: Size, goal: [Glyph], room: Room, is_chosen: Bool = false) {
   line = current.lines[row]
   mistakes = marks.find_mistakes(line, goal)
-  offset = scroll_offset(current, row, goal, room.width)
+  offset = slide_offset(current, row, goal, room)
   badges: List<Run> = [
     Run { text: if is_chosen { ">  " } else { "   " }, style: caret_style },
     Run {
@@ -120,7 +70,7 @@ fn show_line(current: Board, row: Size, goal: [Glyph], room: Room, is_chosen: Bo
 
 // Each of the runs is one cell.
 fn show_row(take title: List<Run>, runs: [Run], offset: Size, room: Room) {
-  sight = signs.sight(runs.map(content_of), offset, room.width + room.spare)
+  sight = signs.sight(runs.map(content_of), offset, room.width - margin)
   var shown: List<Run> = [sign(sight.left, "«")]
   shown.extend(runs[sight.from..sight.to])
   if sight.right is not :blank { shown.push(sign(sight.right, "»")) }
@@ -146,8 +96,9 @@ fn sign(hidden: Content, arrow: Str) -> Run {
 }
 
 // If a line or its goal is too long for the screen, they slide left to keep its first caret in
-// view.
-fn scroll_offset(current: Board, row: Size, goal: [Glyph], width: Int) -> Size {
+// view. They slide just as far whether or not the page scrolls.
+fn slide_offset(current: Board, row: Size, goal: [Glyph], room: Room) -> Size {
+  width = room.scrolling_width - margin
   overflow = 2 * max(current.lines[row].size, goal.size) + 1 - width
   if overflow <= 0 { return 0 }
   column = current.carets.filter(caret => caret.row == row).map(caret => caret.column).min() else 0

@@ -12,14 +12,14 @@ pub table Discard | warning: Str {
   interrupt       | "Unsaved draft. Press Ctrl-C again to quit."
 }
 
-// `notice` says what just happened, until she next works on the draft. `keys_seen` counts the keys
-// that should bring the current line into view. `warned_of` is set if her last key would have
-// thrown away an unsaved draft.
+// `notice` says what just happened, until she next works on the draft. `scroll_requests` counts the
+// times that the current line was to be brought into view. `warned_of` is set if her last key would
+// have thrown away an unsaved draft.
 pub data Maker {
   draft: Draft,
   stage: Stage = :write,
   notice: Text = "",
-  keys_seen: Size = 0,
+  scroll_requests: Size = 0,
   warned_of: Discard? = none,
 }
 

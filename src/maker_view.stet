@@ -1,12 +1,13 @@
 // What the maker shows, and what each key does there.
 import extra/term_ui as ui
 import extra/tui { Style }
-import ./board_view { Chosen }
+import ./board_view
 import ./draft { Draft }
 import ./foot { Foot }
 import ./key_list
 import ./keyboard
 import ./maker { Maker, Stage }
+import ./page
 import ./puzzle_file
 import ./styles
 
@@ -20,7 +21,7 @@ pub fn show(edit state: Maker, footer: Foot) {
     }
 
     :key(pressed, mods) = event else return false
-    if pressed is not :page_up | :page_down { state.keys_seen += 1 }
+    if pressed is not :page_up | :page_down { state.scroll_requests += 1 }
     state.press(keyboard.caret_key(pressed, mods) else return false)
     true
   })
@@ -94,7 +95,7 @@ fn show_heading(state: Maker) {
 
 fn show_draft(state: Maker, columns: Size, rows: Size) {
   made = state.draft
-  chosen = Chosen { row: made.sheet.current, keys_seen: state.keys_seen }
+  chosen = page.Target { line: made.sheet.current, request: state.scroll_requests }
 
   // It's named for the stage, so that one doesn't start where the other was scrolled to.
   ui.component(state.stage.name, () => match state.stage {
