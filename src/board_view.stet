@@ -9,13 +9,23 @@ import ./signs { Content }
 import ./styles
 
 const caret_style = Style { color: :cyan, bold: true }
-const extra_style = Style { color: :red, bold: true }
-const missing_style = Style { color: :green, bold: true, reverse: true }
 const done_style = Style { color: :green, bold: true }
-const goal_style = Style { dim: true }
 const alert_style = Style { color: :magenta, bold: true, reverse: true }
 
-const caret_bar = "┃"
+// What a cell of a row is. `content` decides the sign that stands for it when it's hidden.
+table Role | content: Content | style: Style {
+  caret    | :notable         | caret_style
+  gap      | :blank           | caret_style
+  letter   | :plain           | Style { bold: true }
+  space    | :plain           | Style {}
+  locked   | :plain           | styles.locked
+  extra    | :notable         | Style { color: :red, bold: true }
+  goal_gap | :blank           | Style {}
+  goal     | :plain           | styles.muted
+  missing  | :notable         | Style { color: :green, bold: true, reverse: true }
+}
+
+data Cell { char: Char, role: Role }
 
 // The width of the words at the left of each line, with one cell for a sign.
 const margin = 6
@@ -46,7 +56,7 @@ pub fn show_written(start: Board, goal: [List<Glyph>], chosen: page.Target) {
 pub fn show_without_goal(current: Board) {
   page.show(current.lines.size, 1, least_width, (row, room) => {
     offset = slide_offset(current, row, [], room)
-    show_row([], line_runs(current, row, Mistakes {}), offset, room)
+    show_row([], line_cells(current, row, Mistakes {}), offset, room)
   })
 }
 
@@ -63,16 +73,18 @@ fn show_line(current: Board, row: Size, goal: [Glyph], room: Room, is_chosen: Bo
   ]
 
   ui.column(() => {
-    show_row(badges, line_runs(current, row, mistakes), offset, room)
-    show_row([Run { text: "goal", style: goal_style }], goal_runs(goal, mistakes), offset, room)
+    show_row(badges, line_cells(current, row, mistakes), offset, room)
+    show_row([Run { text: "goal", style: styles.muted }], goal_cells(goal, mistakes), offset, room)
   })
 }
 
-// Each of the runs is one cell.
-fn show_row(take title: List<Run>, runs: [Run], offset: Size, room: Room) {
-  sight = signs.sight(runs.map(content_of), offset, room.width - margin)
+fn show_row(take title: List<Run>, cells: [Cell], offset: Size, room: Room) {
+  sight = signs.sight(cells.map(cell => cell.role.content), offset, room.width - margin)
   var shown: List<Run> = [sign(sight.left, "«")]
-  shown.extend(runs[sight.from..sight.to])
+  for cell in cells[sight.from..sight.to] {
+    shown.push(Run { text: "{cell.char}", style: cell.role.style })
+  }
+
   if sight.right is not :blank { shown.push(sign(sight.right, "»")) }
 
   ui.row(() => {
@@ -81,16 +93,10 @@ fn show_row(take title: List<Run>, runs: [Run], offset: Size, room: Room) {
   })
 }
 
-fn content_of(cell: Run) -> Content {
-  if cell.text == " " { return :blank }
-  is_mistake = cell.style == extra_style or cell.style == missing_style
-  if is_mistake or cell.text == caret_bar { :notable } else { :plain }
-}
-
 fn sign(hidden: Content, arrow: Str) -> Run {
   match hidden {
     :blank => Run { text: " " }
-    :plain => Run { text: "…", style: goal_style }
+    :plain => Run { text: "…", style: styles.muted }
     :notable => Run { text: arrow, style: alert_style }
   }
 }
@@ -105,42 +111,41 @@ fn slide_offset(current: Board, row: Size, goal: [Glyph], room: Room) -> Size {
   (2 * column - width * 2 / 3).clamp(0, overflow)
 }
 
-fn line_runs(current: Board, row: Size, mistakes: Mistakes) -> List<Run> {
+fn line_cells(current: Board, row: Size, mistakes: Mistakes) -> List<Cell> {
   line = current.lines[row]
-  var runs = List<Run>()
+  var cells = List<Cell>()
   for column in 0..=line.size {
-    runs.push(Run {
-      text: if current.has_caret(row, column) { caret_bar } else { " " },
-      style: caret_style,
-    })
-
-    letter = line.get(column) else break
-    style = if letter.is_locked {
-      styles.locked
-    } else if mistakes.extra.has(column) {
-      extra_style
+    if current.has_caret(row, column) {
+      cells.push(Cell { char: '┃', role: :caret })
     } else {
-      Style { bold: letter.glyph != ' ' }
+      cells.push(Cell { char: ' ', role: :gap })
     }
 
-    runs.push(glyph_run(letter.glyph, style))
+    letter = line.get(column) else break
+    role = role_of(letter.is_locked, mistakes.extra.has(column), letter.glyph)
+    cells.push(glyph_cell(letter.glyph, role))
   }
 
-  runs
+  cells
 }
 
-fn goal_runs(goal: [Glyph], mistakes: Mistakes) -> List<Run> {
-  var runs = List<Run>()
+table role_of(is_locked: Bool, is_extra: Bool, glyph: Glyph) -> Role {
+  true | _    | _   => :locked
+  _    | true | _   => :extra
+  _    | _    | ' ' => :space
+  _    | _    | _   => :letter
+}
+
+fn goal_cells(goal: [Glyph], mistakes: Mistakes) -> List<Cell> {
+  var cells = List<Cell>()
   for column, glyph in goal {
-    runs.push(Run { text: " " })
-    runs.push(
-      glyph_run(glyph, if mistakes.missing.has(column) { missing_style } else { goal_style })
-    )
+    cells.push(Cell { char: ' ', role: :goal_gap })
+    cells.push(glyph_cell(glyph, if mistakes.missing.has(column) { :missing } else { :goal }))
   }
 
-  runs
+  cells
 }
 
-fn glyph_run(glyph: Glyph, style: Style) -> Run {
-  Run { text: if glyph == ' ' { "·" } else { "{Char(glyph)}" }, style }
+fn glyph_cell(glyph: Glyph, role: Role) -> Cell {
+  Cell { char: if glyph == ' ' { '·' } else { Char(glyph) }, role }
 }
