@@ -134,4 +134,4 @@ Whenever a puzzle is built or opened, it's checked that its lines and keys are w
 - Each key keeps its code in a file, so files from earlier versions still open.
 
 ## The code
-src/board.stet has the rules for one key, src/game.stet has undo and scoring, and src/generator.stet and src/spelling.stet build puzzles. src/notation.stet and src/puzzle_file.stet write and read them. src/sheet.stet has the rules for writing lines, src/draft.stet adds recorded keys and undo, and src/maker.stet has the stages. src/view.stet, src/menu_view.stet, src/play_view.stet and src/maker_view.stet are the screens, with src/page.stet for scrolling, src/marks.stet for the red and green letters, src/signs.stet for cut lines and src/foot.stet for the foot. NOTES.md has the smaller rules.
+src/board.stet has the rules for one key, src/game.stet has undo and scoring, and src/generator.stet and src/spelling.stet build puzzles. src/notation.stet and src/puzzle_file.stet write and read them. src/sheet.stet has the rules for writing lines, src/draft.stet adds recorded keys and undo, and src/maker.stet has the stages. src/view.stet, src/menu_view.stet, src/play_view.stet and src/maker_view.stet are the screens, with src/warning.stet for the warning about an unsaved draft, src/page.stet for scrolling, src/marks.stet for the red and green letters, src/signs.stet for cut lines and src/foot.stet for the foot. NOTES.md has the smaller rules.

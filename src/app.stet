@@ -8,6 +8,7 @@ import ./levels { Level }
 import ./maker { Maker }
 import ./puzzle { Puzzle }
 import ./twists
+import ./warning { Discard }
 
 // A puzzle that's being played. One from a friend has no level. `notice` says what just happened,
 // until the next key.
@@ -16,12 +17,14 @@ pub data Round { game: Game, level: Level?, notice: Text = "" }
 pub type Screen = menu | round | maker
 
 // The round and the maker are kept while another screen is open, so that she can go back to them.
+// `warned_of` is set while a warning about her unsaved draft stands.
 pub data App {
   rng: Rng,
   round: Round? = none,
   maker: Maker,
   screen: Screen = :menu,
   selected: Level = :lockstep,
+  warned_of: Discard? = none,
 }
 
 pub fn App.new(seed: Int) -> App { App { rng: random.new(seed), maker: Maker.blank() } }

@@ -1,20 +1,21 @@
 // The notices and the names of the keys, at the foot of the screen.
 import extra/term_ui as ui
 import extra/tui { Run, Style }
-import ./maker { Discard }
 import ./styles
 import ./twists
+import ./warning { Discard }
 
 // The blank columns on each side of the screen.
 pub const side_padding = 2
 
-pub type Foot { width: Size, wraps: Bool }
+pub type Foot { width: Size, wraps: Bool, warned_of: Discard? }
 
 // In a window under 40 by 24, the foot is cut short, so that it takes no more rows from the lines.
-pub fn Foot.new(window_columns: Size, window_rows: Size) -> Foot {
+pub fn Foot.new(window_columns: Size, window_rows: Size, warned_of: Discard?) -> Foot {
   Foot {
     width: max(window_columns - 2 * side_padding, 0),
     wraps: window_columns >= 40 and window_rows >= 24,
+    warned_of,
   }
 }
 
@@ -22,10 +23,15 @@ pub fn Foot.show_text(self, message: Str, style: Style = styles.notice) {
   ui.styled_text([Run { text: message, style }], wraps: @wraps)
 }
 
+// For a screen that has no notices. It takes no row unless a warning stands.
+pub fn Foot.show_warning(self) {
+  if @warned_of is some(way) { @show_text(way.warning) }
+}
+
 // It keeps rows for the longest message that wraps, so that the lines don't move as one comes and
 // goes.
-pub fn Foot.show_notice(self, warned_of: Discard?, notice: Str) {
-  message = warned_of?.warning else notice
+pub fn Foot.show_notice(self, notice: Str) {
+  message = @warned_of?.warning else notice
   wrapped = Discard.all.map(way => copy way.warning) + [twists.merge_at_a_lock]
   var rows = 1
   if @wraps {

@@ -5,23 +5,9 @@ import ./sheet { Stroke }
 
 pub type Stage = write | record
 
-// The ways to throw a draft away.
-pub table Discard | warning: Str {
-  start_blank     | "Unsaved draft. Press Ctrl-N again to discard it."
-  quit            | "Unsaved draft. Press q again to quit."
-  interrupt       | "Unsaved draft. Press Ctrl-C again to quit."
-}
-
 // `notice` says what just happened, until she next works on the draft. `scroll_requests` counts the
-// times that the current line was to be brought into view. `warned_of` is set if her last key would
-// have thrown away an unsaved draft.
-pub data Maker {
-  draft: Draft,
-  stage: Stage = :write,
-  notice: Text = "",
-  scroll_requests: Size = 0,
-  warned_of: Discard? = none,
-}
+// times that the current line was to be brought into view.
+pub data Maker { draft: Draft, stage: Stage = :write, notice: Text = "", scroll_requests: Size = 0 }
 
 pub fn Maker.blank() -> Maker { Maker { draft: Draft.blank() } }
 
@@ -69,14 +55,6 @@ pub fn Maker.switch_stage(edit self) {
 
   @notice.clear()
   @stage = if @stage is :write { :record } else { :write }
-}
-
-// Returns whether the draft may be thrown away. If it's unsaved, she has to ask twice, the same
-// way.
-pub fn Maker.ask_to_discard(edit self, way: Discard) -> Bool {
-  if @warned_of == way or not @draft.is_unsaved() { return true }
-  @warned_of = way
-  false
 }
 
 pub spec fn is_press(before: Maker, key: Key, after: Maker) -> Bool {

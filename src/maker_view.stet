@@ -21,14 +21,13 @@ pub fn show(edit state: Maker, footer: Foot) {
     }
 
     :key(pressed, mods) = event else return false
-    if pressed is not :page_up | :page_down { state.scroll_requests += 1 }
     state.press(keyboard.caret_key(pressed, mods) else return false)
     true
   })
 
   show_heading(state)
   ui.with_size((columns, rows) => show_draft(state, columns, rows))
-  footer.show_notice(state.warned_of, state.notice)
+  footer.show_notice(state.notice)
   footer.show_legend()
   footer.show_shortcuts([
     ("ctrl+t", "stage"),
@@ -41,6 +40,14 @@ pub fn show(edit state: Maker, footer: Foot) {
   handle_shortcuts(edit state)
 }
 
+// Every key but those that page brings the current line into view, even one that does nothing.
+pub fn follow_current_line(edit state: Maker, event: tui.Event) {
+  if event is :key(pressed, _) and pressed is not :page_up | :page_down {
+    state.scroll_requests += 1
+  }
+}
+
+// Ctrl-N would throw the draft away, so src/warning.stet has that one.
 fn handle_shortcuts(edit state: Maker) {
   if ui.is_pressed(:char('t'), mods: :ctrl) { state.switch_stage() }
   if state.stage is :write {
@@ -52,9 +59,6 @@ fn handle_shortcuts(edit state: Maker) {
 
   if ui.is_pressed(:char('z'), mods: :ctrl) { state.undo() }
   if ui.is_pressed(:char('s'), mods: :ctrl) { state.notice = save(edit state.draft) }
-  if ui.is_pressed(:char('n'), mods: :ctrl) and state.ask_to_discard(:start_blank) {
-    state = Maker.blank()
-  }
 }
 
 // Returns what to tell her.

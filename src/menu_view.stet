@@ -5,6 +5,7 @@ import ./foot { Foot }
 import ./levels { Level }
 import ./small_window
 import ./styles
+import ./warning { Discard }
 
 // The menu's title, a row of its text and one level, with blank rows around them.
 const least_rows = 7
@@ -36,7 +37,7 @@ pub fn show(edit state: App, footer: Foot) {
     }
   }))
 
-  if state.maker.warned_of is some(way) { footer.show_text(way.warning) }
+  footer.show_warning()
   ui.key_help()
 
   if ui.is_pressed(:enter, help: "play") { state.deal() }
@@ -45,7 +46,9 @@ pub fn show(edit state: App, footer: Foot) {
   }
 
   if ui.is_pressed(:char('m'), help: "make") { state.screen = :maker }
-  if ui.is_pressed(:char('q'), help: "quit") and state.maker.ask_to_discard(:quit) { ui.quit() }
+
+  // This only lists the key, since `warning.handle` takes it first.
+  _ = ui.is_pressed(Discard.quit.key, Discard.quit.mods, help: "quit")
 
   // She's used to it as undo, and it would suspend the program if nothing took it.
   _ = ui.is_pressed(:char('z'), mods: :ctrl)

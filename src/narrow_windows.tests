@@ -127,5 +127,5 @@ test "the foot leaves the lines their room in a short window, however narrow" {
 test "keys work even in a window with no room at all" {
   var she = Sitting.in_menu(size: (each(0, 80), each(0, 1)))
   she.press("Enter x y Ctrl-Z Esc m a Ctrl-C")
-  expect she.app.round?.game.keys.size == 1 and she.app.maker.warned_of == :interrupt
+  expect she.app.round?.game.keys.size == 1 and she.app.warned_of == :interrupt
 }

@@ -8,12 +8,11 @@ import ./game { Game }
 import ./key_list
 import ./keyboard
 import ./levels { Level }
-import ./maker { Discard }
 import ./puzzle_file
 import ./score
 import ./styles
 
-pub fn show(edit round: Round, warned_of: Discard?, footer: Foot) {
+pub fn show(edit round: Round, footer: Foot) {
   // Whatever state the round is in, the screen listens for these keys and acts on them.
   claim ui.intercept_keys called
   claim ui.is_pressed(:char('z'), :ctrl) called
@@ -51,7 +50,7 @@ pub fn show(edit round: Round, warned_of: Discard?, footer: Foot) {
     key_list.show("keys", round.game.keys, columns, max_rows: 1)
   })
 
-  show_foot(round, warned_of, footer)
+  show_foot(round, footer)
 
   if ui.is_pressed(:char('z'), mods: :ctrl) { round.undo() }
   if ui.is_pressed(:char('r'), mods: :ctrl) { round.restart() }
@@ -84,8 +83,8 @@ fn show_heading(round: Round) {
   ui.label(round.level?.lesson else Level.lockstep.lesson, style: styles.muted)
 }
 
-fn show_foot(round: Round, warned_of: Discard?, footer: Foot) {
-  footer.show_notice(warned_of, round.notice)
+fn show_foot(round: Round, footer: Foot) {
+  footer.show_notice(round.notice)
   if round.game.points() is some(points) {
     show_result(round.game, points, footer)
   } else {

@@ -1,12 +1,11 @@
 // Shows the screen that she's on, and has the keys that leave a puzzle or the maker.
 import extra/term_ui as ui
-import extra/tui
 import ./app { App }
 import ./foot { Foot }
-import ./maker { Discard, Maker }
 import ./maker_view
 import ./menu_view
 import ./play_view
+import ./warning
 
 pub fn show(edit state: App) {
   // The draft and the puzzle in play never affect each other.
@@ -16,13 +15,18 @@ pub fn show(edit state: App) {
     identical(state.maker.draft, (old state).maker.draft)
   }
 
-  end_warning_at_other_keys(edit state.maker)
+  // This is the first handler, so it sees the keys that the screens take too.
+  ui.intercept_keys(event => {
+    if state.screen is :maker { maker_view.follow_current_line(edit state.maker, event) }
+    warning.handle(edit state, event)
+  })
+
   ui.with_size((columns, rows) => ui.column(height: :fill, padding: (foot.side_padding, 0), () => {
-    footer = Foot.new(columns, rows)
+    footer = Foot.new(columns, rows, state.warned_of)
     match state.screen {
       :menu => menu_view.show(edit state, footer)
       :round => if edit state.round is some(round) {
-        play_view.show(edit round, state.maker.warned_of, footer)
+        play_view.show(edit round, footer)
         is_solved = round.game.is_solved()
         handle_leaving_play(edit state, is_solved)
       }
@@ -32,25 +36,6 @@ pub fn show(edit state: App) {
       }
     }
   }))
-
-  // The library quits at a Ctrl-C that nothing takes, so this takes only one that has to warn her.
-  ui.intercept_keys(
-    event => event == key_for(:interrupt) and not state.maker.ask_to_discard(:interrupt)
-  )
-}
-
-table key_for(way: Discard) -> tui.Event {
-  :start_blank => :key(:char('n'), :ctrl)
-  :quit        => :key(:char('q'), :plain)
-  :interrupt   => :key(:char('c'), :ctrl)
-}
-
-// Call it before anything takes keys.
-fn end_warning_at_other_keys(edit state: Maker) {
-  ui.intercept_keys(event => {
-    if state.warned_of is some(way) and event != key_for(way) { state.warned_of = none }
-    false
-  })
 }
 
 fn handle_leaving_play(edit state: App, is_solved: Bool) {
