@@ -6,13 +6,14 @@ import ./game { Game }
 import ./generator
 import ./levels { Level }
 import ./maker { Maker }
+import ./notice { Notice }
 import ./puzzle { Puzzle }
 import ./twists
 import ./warning { Discard }
 
-// A puzzle that's being played. One from a friend has no level. `notice` says what just happened,
-// until the next key.
-pub data Round { game: Game, level: Level?, notice: Text = "" }
+// A puzzle that's being played. One from a friend has no level. `notice` says what just happened.
+// It lasts until she plays another move or edit, undoes, restarts or saves, so a hint leaves it.
+pub data Round { game: Game, level: Level?, notice: Notice = Notice {} }
 
 pub type Screen = menu | round | maker
 
@@ -78,21 +79,21 @@ pub fn Round.press(edit self, key: Key) {
   claim game.is_press(old @game, key, @game) and @level == old @level
 
   if @game.is_solved() { return }
-  @notice = twists.notice(@game.board, key)
+  @notice = twists.notice_for(@game.board, key)
   @game.press(key)
 }
 
 pub fn Round.undo(edit self) {
   claim game.is_undo(old @game, @game) and @level == old @level
 
-  @notice.clear()
+  @notice = Notice {}
   @game.undo()
 }
 
 pub fn Round.restart(edit self) {
   claim game.is_restart(old @game, @game) and @level == old @level
 
-  @notice.clear()
+  @notice = Notice {}
   @game.restart()
 }
 

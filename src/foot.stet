@@ -1,13 +1,14 @@
 // The notices and the names of the keys, at the foot of the screen.
 import extra/term_ui as ui
 import extra/tui { Run, Style }
+import ./notice { Notice }
 import ./styles
-import ./twists
 import ./warning { Discard }
 
 // The blank columns on each side of the screen.
 pub const side_padding = 2
 
+// `warned_of` is the warning that stands, if any.
 pub type Foot { width: Size, wraps: Bool, warned_of: Discard? }
 
 // In a window under 40 by 24, the foot is cut short, so that it takes no more rows from the lines.
@@ -19,28 +20,37 @@ pub fn Foot.new(window_columns: Size, window_rows: Size, warned_of: Discard?) ->
   }
 }
 
-pub fn Foot.show_text(self, message: Str, style: Style = styles.notice) {
+pub fn Foot.show_text(self, message: Str, style: Style) {
   ui.styled_text([Run { text: message, style }], wraps: @wraps)
 }
 
 // For a screen that has no notices. It takes no row unless a warning stands.
 pub fn Foot.show_warning(self) {
-  if @warned_of is some(way) { @show_text(way.warning) }
+  if @warned_of is some(way) { @show_text(way.warning, styles.notice) }
 }
 
-// It keeps rows for the longest message that wraps, so that the lines don't move as one comes and
-// goes.
-pub fn Foot.show_notice(self, notice: Str) {
-  message = @warned_of?.warning else notice
-  wrapped = Discard.all.map(way => copy way.warning) + [twists.merge_at_a_lock]
+// A warning takes the notice's place while it stands.
+pub fn Foot.show_notice(self, latest: Notice) {
+  shown = @warned_of.map(way => Notice { text: way.warning, wraps: true }) else latest
+  ui.column(height: :fixed(@notice_rows()), () => {
+    if shown.wraps {
+      @show_text(shown.text, styles.notice)
+    } else {
+      ui.label(shown.text, style: styles.notice)
+    }
+  })
+}
+
+// It always has rows for the longest warning, so that the lines don't move as one comes and goes.
+fn Foot.notice_rows(self) -> Size {
   var rows = 1
   if @wraps {
-    for text in wrapped { rows = max(rows, tui.wrap([Run { text }], @width).size) }
+    for way in Discard.all {
+      rows = max(rows, tui.wrap([Run { text: way.warning }], @width).size)
+    }
   }
 
-  ui.column(height: :fixed(rows), () => {
-    if wrapped.has(message) { @show_text(message) } else { ui.label(message, style: styles.notice) }
-  })
+  rows
 }
 
 pub fn Foot.show_legend(self) {

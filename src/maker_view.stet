@@ -7,6 +7,7 @@ import ./foot { Foot }
 import ./key_list
 import ./keyboard
 import ./maker { Maker, Stage }
+import ./notice { Notice }
 import ./page
 import ./puzzle_file
 import ./styles
@@ -27,7 +28,7 @@ pub fn show(edit state: Maker, footer: Foot) {
 
   show_heading(state)
   ui.with_size((columns, rows) => show_draft(state, columns, rows))
-  footer.show_notice(state.notice)
+  footer.show_notice(Notice { text: state.notice })
   footer.show_legend()
   footer.show_shortcuts([
     ("ctrl+t", "stage"),

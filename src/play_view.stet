@@ -8,6 +8,7 @@ import ./game { Game }
 import ./key_list
 import ./keyboard
 import ./levels { Level }
+import ./notice { Notice }
 import ./puzzle_file
 import ./score
 import ./styles
@@ -55,7 +56,7 @@ pub fn show(edit round: Round, footer: Foot) {
   if ui.is_pressed(:char('z'), mods: :ctrl) { round.undo() }
   if ui.is_pressed(:char('r'), mods: :ctrl) { round.restart() }
   if ui.is_pressed(:char('?')) { round.game.take_hint() }
-  if ui.is_pressed(:char('s'), mods: :ctrl) { round.notice = save(round.game) }
+  if ui.is_pressed(:char('s'), mods: :ctrl) { round.notice = Notice { text: save(round.game) } }
 }
 
 // Returns what to tell the player.

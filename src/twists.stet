@@ -1,5 +1,6 @@
 // The ways in which one key can treat carets differently. They're what makes a puzzle interesting.
 import ./board { Board, Edit, Key, Move }
+import ./notice { Notice }
 
 pub table Twist | description: Str {
   merge         | "Carets met, and merged."
@@ -18,13 +19,14 @@ pub fn of(before: Board, key: Key) -> List<Twist> {
   })
 }
 
-pub const merge_at_a_lock: Text = "{Twist.merge.description} {Twist.lock.description}"
-
-// What to tell her about this key. A lock that held is always named.
-pub fn notice(before: Board, key: Key) -> Text {
+// What to tell her about this key. A lock that held is always named, so that notice can't be cut.
+pub fn notice_for(before: Board, key: Key) -> Notice {
   found = of(before, key)
-  if found.has(:merge) and found.has(:lock) { return merge_at_a_lock }
-  found.first()?.description else ""
+  if found.has(:merge) and found.has(:lock) {
+    return Notice { text: "{Twist.merge.description} {Twist.lock.description}", wraps: true }
+  }
+
+  Notice { text: found.first()?.description else "" }
 }
 
 fn is_uneven(before: Board, move: Move) -> Bool {
