@@ -1,7 +1,7 @@
 // A puzzle that she's making: the lines that she wrote, and the keys that she recorded.
 import ./board { Board, Glyph, Key, played }
-import ./puzzle { Puzzle, max_keys }
-import ./sheet { Full, Line, Sheet, Stroke, is_refused, is_written }
+import ./puzzle { Full, Puzzle, max_keys }
+import ./sheet { Line, Sheet, Stroke, is_refused, is_written }
 
 // All that she would lose with a draft.
 pub data Work { lines: List<Frozen<Line>>, keys: List<Key> }

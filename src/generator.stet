@@ -4,7 +4,7 @@ import ./board { Board, Caret, Edit, Glyph, Key, Letter, Move, played }
 import ./levels { Level }
 import ./puzzle { Puzzle }
 import ./rude_words
-import ./spelling { Draft }
+import ./spelling { Outline }
 import ./twists { Twist }
 
 const shortest_word = 4
@@ -17,9 +17,9 @@ pub fn generate(edit rng: Rng, level: Level) -> Puzzle {
   claim every pressed in 0..=result.solution.size { is_clean_after(result, pressed) }
 
   loop {
-    draft = Draft { start: random_start(edit rng, level), keys: random_keys(edit rng, level) }
-    if not is_lively(draft, levels.needed_twists(level)) { continue }
-    candidate = spelling.spell(edit rng, draft) else continue
+    outline = Outline { start: random_start(edit rng, level), keys: random_keys(edit rng, level) }
+    if not is_lively(outline, levels.needed_twists(level)) { continue }
+    candidate = spelling.spell(edit rng, outline) else continue
     if shows_a_rude_word(candidate) { continue }
     if is_misspelled_throughout(candidate) and not has_shortcut(candidate) { return candidate }
   }
@@ -68,9 +68,9 @@ fn random_keys(edit rng: Rng, level: Level) -> List<Key> {
 
 // Whether every key does something other than take back the one before, and each of these twists
 // comes up.
-fn is_lively(draft: Draft, needed: [Twist]) -> Bool {
-  var seen = List<Twist>(), current = copy draft.start, previous: Board? = none
-  for key in draft.keys {
+fn is_lively(outline: Outline, needed: [Twist]) -> Bool {
+  var seen = List<Twist>(), current = copy outline.start, previous: Board? = none
+  for key in outline.keys {
     next = current.after(key)
     if next == current or previous == next { return false }
     seen.extend(twists.of(current, key))

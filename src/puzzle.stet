@@ -6,6 +6,13 @@ pub const max_lines = 20
 pub const max_line_length = 200
 pub const max_keys = 500
 
+// Why the maker refuses a key that would pass one of those limits.
+pub table Full | message: Text {
+  of_lines     | "At most {max_lines} lines fit in a puzzle."
+  of_letters   | "At most {max_line_length} characters fit in a line."
+  of_keys      | "At most {max_keys} keys fit in a solution."
+}
+
 pub type Puzzle {
   pub readonly start: Board,
   pub readonly goal: List<List<Glyph>>,

@@ -1,6 +1,6 @@
 // The lines that she writes in the maker, and what one key does to them.
 import ./board { Board, Caret, Key, Letter }
-import ./puzzle { Puzzle, max_keys, max_line_length, max_lines }
+import ./puzzle { Full, Puzzle, max_keys, max_line_length, max_lines }
 
 // `caret` is the number of letters to its left.
 pub data Line { letters: List<Letter> = [], caret: Size = 0 }
@@ -11,12 +11,6 @@ pub data Sheet { lines: List<Frozen<Line>>, current: Size = 0 }
   where current < lines.size <= max_lines
 
 pub type Stroke = key(Key) | toggle_lock | add_line
-
-pub table Full | message: Text {
-  of_lines     | "At most {max_lines} lines fit in a puzzle."
-  of_letters   | "At most {max_line_length} characters fit in a line."
-  of_keys      | "At most {max_keys} keys fit in a solution."
-}
 
 pub fn Sheet.blank() -> Sheet { Sheet { lines: [Frozen.of(Line {})] } }
 

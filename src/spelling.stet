@@ -1,6 +1,6 @@
-// Turns a draft into a puzzle with real words.
+// Turns an outline into a puzzle with real words.
 //
-// A draft is played with stand-ins for letters. Where keys take carets depends only on spaces,
+// An outline is played with stand-ins for letters. Where keys take carets depends only on spaces,
 // locks and line ends, so any letters can be put in afterward. The stand-ins that are left at the
 // end become words, and those that were deleted on the way become typos.
 import random { Rng }
@@ -12,7 +12,8 @@ import ./words
 pub const line_stand_ins = "abcdefghijklmnopqrstu"
 pub const typed_stand_ins = "vwxyz"
 
-pub data Draft { start: Board, keys: List<Key> }
+// A puzzle's lines and keys, with stand-ins for their letters.
+pub data Outline { start: Board, keys: List<Key> }
 
 // A word of the goal, and the real words that it could still become.
 data Slot { row: Size, stand_ins: List<Glyph>, candidates: List<Text> }
@@ -23,36 +24,36 @@ type Cipher = Map<Glyph, Glyph>
 const keyboard_rows = ["qwertyuiop", "asdfghjkl", "zxcvbnm"]
 
 // Returns none if no words fit.
-pub fn spell(edit rng: Rng, draft: Draft) -> Puzzle? {
-  outline = draft.start.after_all(draft.keys).text()
-  var slots = try find_slots(edit rng, outline)
+pub fn spell(edit rng: Rng, outline: Outline) -> Puzzle? {
+  ending = outline.start.after_all(outline.keys).text()
+  var slots = try find_slots(edit rng, ending)
 
   // A typed letter lands in several words at once, so those are settled first.
-  var keys = copy draft.keys
+  var keys = copy outline.keys
   for edit key in keys {
     if key is :change(:insert(stand_in)) {
       key = :change(:insert(try choose_typed_letter(edit rng, edit slots, stand_in)))
     }
   }
 
-  ciphers = try choose_words(edit rng, slots, outline.size)
+  ciphers = try choose_words(edit rng, slots, ending.size)
   var lines = List<List<Letter>>(), goal = List<List<Glyph>>()
   for row, cipher in ciphers {
-    lines.push(try misspell(edit rng, draft.start.lines[row], cipher))
-    goal.push(outline[row].map(stand_in => cipher[stand_in]))
+    lines.push(try misspell(edit rng, outline.start.lines[row], cipher))
+    goal.push(ending[row].map(stand_in => cipher[stand_in]))
   }
 
-  start = Board.of(lines, draft.start.carets.keys()) else panic("the lines kept their lengths")
+  start = Board.of(lines, outline.start.carets.keys()) else panic("the lines kept their lengths")
   Puzzle.new(start, goal, keys) catch flaw {
     // By chance, the keys may type just what they deleted, or the last of them may change nothing.
     if flaw is :already_solved | :runs_past_goal { return none }
-    panic("a draft was spelled wrongly: {flaw.message}")
+    panic("an outline was spelled wrongly: {flaw.message}")
   }
 }
 
-fn find_slots(edit rng: Rng, outline: [List<Glyph>]) -> List<Slot>? {
+fn find_slots(edit rng: Rng, ending: [List<Glyph>]) -> List<Slot>? {
   var slots = List<Slot>()
-  for row, line in outline {
+  for row, line in ending {
     parts = line.split_where(glyph => glyph == ' ').list()
     shape = try rng.choice(words.phrase_shapes(parts.size))
     for index, part in parts {

@@ -7,28 +7,28 @@ fn is_phrase(line: [Glyph]) -> Bool {
   })
 }
 
-test "a draft's keys turn misspelled lines into real words" {
-  draft = Draft {
+test "an outline's keys turn misspelled lines into real words" {
+  outline = Outline {
     start: board("a|bcd efghij/a|bCde fghijk lmnop"),
     keys: [:change(:insert('v')), :move(:word_right), :move(:word_right), :change(:backspace)],
   }
 
   for seed in 0..50 {
     var rng = random.new(seed)
-    spelled = spell(edit rng, draft) else continue
+    spelled = spell(edit rng, outline) else continue
     expect spelled.goal.all(line => is_phrase(line))
     expect spelled.goal[0][1] == spelled.goal[1][1]
-    expect spelled.start.carets == draft.start.carets and spelled.start.lines[1][2].is_locked
+    expect spelled.start.carets == outline.start.carets and spelled.start.lines[1][2].is_locked
     return
   }
 
   panic("no seed spelled it")
 }
 
-test "a draft that no words fit is given up" {
+test "an outline that no words fit is given up" {
   var rng = random.new(1)
   start = board(each("a|bcde", "a|b cdef", "a|bcd  efg", "a|bcdefghijklm nopq"))
-  expect spell(edit rng, Draft { start, keys: [:change(:backspace)] }) is none
+  expect spell(edit rng, Outline { start, keys: [:change(:backspace)] }) is none
 }
 
 test "a typo is a letter that's doubled, or beside the right one" (seed: Int) {
