@@ -134,4 +134,19 @@ Whenever a puzzle is built or opened, it's checked that its lines and keys are w
 - Each key keeps its code in a file, so files from earlier versions still open.
 
 ## The code
-src/board.stet has the rules for one key, src/game.stet has undo and scoring, and src/generator.stet and src/spelling.stet build puzzles. src/notation.stet and src/puzzle_file.stet write and read them. src/sheet.stet has the rules for writing lines, src/draft.stet adds recorded keys and undo, and src/maker.stet has the stages. src/view.stet, src/menu_view.stet, src/play_view.stet and src/maker_view.stet are the screens, with src/warning.stet for the warning about an unsaved draft, src/page.stet for scrolling, src/marks.stet for the red and green letters, src/signs.stet for cut lines and src/foot.stet for the foot. NOTES.md has the smaller rules.
+The modules are in src/. NOTES.md has the smaller rules, and AGENTS.md says where the tests go.
+
+These know nothing about the screen:
+- board.stet has the rules for one key, and board_spec.stet says what its claims mean. puzzle.stet has a puzzle and its limits.
+- game.stet has undo and hints, score.stet has points and stars, and app.stet has what the player is doing.
+- twists.stet finds how a key treated the carets differently, and notice.stet has the type for telling her.
+- generator.stet and spelling.stet build puzzles, from levels.stet, words.stet and rude_words.stet.
+- notation.stet, notation_spec.stet and puzzle_file.stet write and read puzzles.
+- sheet.stet has the rules for writing lines, draft.stet adds recorded keys and undo, and maker.stet has the stages.
+- marks.stet finds the red and green letters, and signs.stet chooses the signs for a cut line.
+
+These read keys and draw:
+- main.stet starts the program, and view.stet shows one of menu_view.stet, play_view.stet and maker_view.stet.
+- keyboard.stet says which keys go to the carets, and warning.stet says when the warning about an unsaved draft begins and ends.
+- board_view.stet draws the lines, page.stet fits and scrolls them, and small_window.stet says what doesn't fit.
+- key_list.stet draws a list of keys, foot.stet draws the notice and the legend, and styles.stet has the shared styles.
